@@ -1,0 +1,37 @@
+// The words of SPEC.md, as definitions for claims. Nothing here is built, and nothing here calls
+// the code that it judges.
+
+import ./trace { Step }
+
+pub spec fn branches_point_back(steps: [Step]) -> Bool {
+  every at, step in steps {
+    if step.branch is some(branch) { 0 <= branch < at }
+  }
+}
+
+pub spec fn is_written_before(steps: [Step], location: Text, reader: Int) -> Bool {
+  any writer in 0..steps.size { writer < reader and steps[writer].writes.has(location) }
+}
+
+pub spec fn is_latest_write(steps: [Step], location: Text, writer: Int, reader: Int) -> Bool {
+  0 <= writer < reader <= steps.size
+    and steps[writer].writes.has(location)
+    and every between in writer + 1..reader { not steps[between].writes.has(location) }
+}
+
+pub spec fn is_governed_by(step: Step, earlier: Int) -> Bool {
+  step.branch is some(branch) and branch == earlier
+}
+
+// Whether one step was governed by another, or read what it wrote.
+pub spec fn depends_on(steps: [Step], later: Int, earlier: Int) -> Bool {
+  if not 0 <= earlier < later < steps.size { return false }
+  is_governed_by(steps[later], earlier)
+    or any location in steps[later].reads { is_latest_write(steps, location, earlier, later) }
+}
+
+// Whether a step read a value that was there before the trace began.
+pub spec fn reads_from_outside(steps: [Step], at: Int) -> Bool {
+  0 <= at < steps.size
+    and any location in steps[at].reads { not is_written_before(steps, location, at) }
+}
