@@ -1,7 +1,7 @@
 // The words of SPEC.md, as definitions for claims. Nothing here is built, and nothing here calls
 // the code that it judges.
 
-import ./trace { Step }
+import ./trace { Step, Trace }
 
 pub spec fn branches_point_back(steps: [Step]) -> Bool {
   every at, step in steps {
@@ -34,4 +34,35 @@ pub spec fn depends_on(steps: [Step], later: Int, earlier: Int) -> Bool {
 pub spec fn reads_from_outside(steps: [Step], at: Int) -> Bool {
   0 <= at < steps.size
     and any location in steps[at].reads { not is_written_before(steps, location, at) }
+}
+
+// Whether a step is an assertion, or one depends on it through any number of others.
+pub spec fn has_bearing(steps: [Step], at: Int) -> Bool {
+  decreases steps.size - at
+
+  if not 0 <= at < steps.size { return false }
+  steps[at].is_assertion or any later in at + 1..steps.size {
+    depends_on(steps, later, at) and has_bearing(steps, later)
+  }
+}
+
+// Whether a step is a run of this statement of the program.
+pub spec fn is_run_of(step: Step, statement: Text) -> Bool {
+  step.statement == statement and not step.is_test_code
+}
+
+pub spec fn executes(steps: [Step], statement: Text) -> Bool {
+  any step in steps { is_run_of(step, statement) }
+}
+
+pub spec fn checks(steps: [Step], statement: Text) -> Bool {
+  any at, step in steps { is_run_of(step, statement) and has_bearing(steps, at) }
+}
+
+pub spec fn is_executed(traces: [Trace], statement: Text) -> Bool {
+  any trace in traces { executes(trace.steps, statement) }
+}
+
+pub spec fn is_checked(traces: [Trace], statement: Text) -> Bool {
+  any trace in traces { checks(trace.steps, statement) }
 }

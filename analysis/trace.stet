@@ -1,5 +1,7 @@
 // What the user records of a test's run.
 
+import ./meaning { branches_point_back }
+
 // One run of one statement. Statements and locations are names of the user's choice, which are the
 // same only if they're spelled the same.
 pub data Step {
@@ -19,3 +21,25 @@ pub data Step {
 
 // The steps of one test, in the order that they ran.
 pub data Trace { name: Text, steps: List<Step> }
+
+// A step's branch isn't an earlier step of its trace. Both positions count from 0.
+pub data BadBranch { trace: Size, step: Size, branch: Int }
+
+pub BadBranch is Shown {
+  fn text(self) -> Text {
+    "step {@step} of trace {@trace} has the branch {@branch}, which isn't an earlier step"
+  }
+}
+
+// Guessing at such a branch, or ignoring it, could report a checked statement as unchecked.
+pub fn check_branches(traces: [Trace]) fails BadBranch {
+  claim succeeds == every trace in traces { branches_point_back(trace.steps) }
+
+  for index, trace in traces {
+    for at, step in trace.steps {
+      if step.branch is some(branch) and not 0 <= branch < at {
+        fail BadBranch { trace: index, step: at, branch }
+      }
+    }
+  }
+}

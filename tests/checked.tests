@@ -1,0 +1,90 @@
+import unchecked { BadBranch, Step, analyze }
+import ./helpers { assertion, random_suite, report_on, run, set_up, suite }
+import ./model
+
+test "a statement is checked if its value reaches an assertion" {
+  report = report_on([
+    run("price", writes: "price"),
+    run("log", reads: "price", writes: "log"),
+    run("total", reads: "price", writes: "total"),
+    assertion("total"),
+    run("afterward", reads: "total", writes: "total"),
+  ])
+
+  expect report.checked == ["price", "total"]
+  expect report.unchecked == ["log", "afterward"]
+}
+
+test "a value that's overwritten before it's read isn't checked" {
+  report = report_on([run("first", writes: "x"), run("second", writes: "x"), assertion("x")])
+  expect report.checked == ["second"] and report.unchecked == ["first"]
+}
+
+test "a branch is checked with what it governed, and not the other way around" {
+  report = report_on([
+    run("flag", writes: "flag"),
+    run("outer if", reads: "flag"),
+    run("inner if", branch: 1),
+    run("used", writes: "x", branch: 2),
+    run("unused", writes: "y", branch: 2),
+    assertion("x"),
+  ])
+
+  expect report.checked == ["flag", "outer if", "inner if", "used"]
+  expect report.unchecked == ["unused"]
+}
+
+test "one checked run of a statement is enough, but doesn't check what fed its other runs" {
+  report = report_on([
+    run("a", writes: "in"),
+    run("double", reads: "in", writes: "out"),
+    run("b", writes: "in"),
+    run("double", reads: "in", writes: "out"),
+    assertion("out"),
+  ])
+
+  expect report.checked == ["double", "b"] and report.unchecked == ["a"]
+}
+
+test "test code carries influence, but isn't counted" {
+  report = report_on([
+    run("make", writes: "x"),
+    set_up("copy", reads: "x", writes: "y"),
+    set_up("unused", writes: "z"),
+    assertion("y"),
+  ])
+
+  expect report.checked == ["make"] and report.unchecked == []
+}
+
+test "any test can check a statement, but no value passes from one test to another" {
+  report = analyze(suite([
+    [run("shared", writes: "x"), run("alone", writes: "y")],
+    [run("shared", writes: "x"), assertion("x y")],
+  ]))
+
+  expect report.checked == ["shared"] and report.unchecked == ["alone"]
+}
+
+test "with no assertions nothing is checked, and with no steps nothing ran" {
+  expect report_on([run("a", writes: "x")]).unchecked == ["a"]
+  for report in [analyze([]), report_on([])] {
+    expect report.checked == [] and report.unchecked == []
+  }
+}
+
+test "a branch has to be an earlier step" {
+  branch = each(-1, 1, 2, Int.min_value(), Int.max_value())
+  traces = suite([[], [run("a"), run("b", branch: branch), run("c")]])
+  expect analyze(traces) fails BadBranch { trace: 1, step: 1, .. }
+  expect "{BadBranch { trace: 1, step: 2, branch: 3 }}"
+    == "step 2 of trace 1 has the branch 3, which isn't an earlier step"
+}
+
+test "the lists are the model's" (seed: u64) {
+  traces = random_suite(seed)
+  report = analyze(traces)
+  checked = model.checked(traces)
+  expect report.checked == model.executed(traces).filter(statement => checked.has(statement))
+  expect report.unchecked == model.executed(traces).filter(statement => not checked.has(statement))
+}

@@ -1,0 +1,50 @@
+// A slow, plain version of the analysis, written from SPEC.md. It calls none of the package's code.
+
+import unchecked { Step, Trace }
+
+pub fn latest_write(steps: [Step], location: Str, reader: Int) -> Int? {
+  steps[..reader].find_last_where(step => step.writes.has(location))
+}
+
+pub fn sources(steps: [Step], at: Int) -> List<Int> {
+  var found = steps[at].reads.filter_map(location => latest_write(steps, location, at))
+  if steps[at].branch is some(branch) { found.push(branch) }
+  found
+}
+
+// Returns a step and all that it depends on, however indirectly.
+pub fn slice(steps: [Step], start: Int) -> List<Int> {
+  var found: List<Int> = [start], next = 0
+  while next < found.size {
+    for source in sources(steps, found[next]) { found.push_unique(source) }
+    next += 1
+  }
+
+  found
+}
+
+pub fn executed(traces: [Trace]) -> List<Text> {
+  var statements = List<Text>()
+  for trace in traces {
+    for step in trace.steps {
+      if not step.is_test_code { statements.push_unique(step.statement) }
+    }
+  }
+
+  statements
+}
+
+pub fn statements_behind(steps: [Step], start: Int) -> List<Text> {
+  slice(steps, start).filter(at => not steps[at].is_test_code).map(at => steps[at].statement)
+}
+
+pub fn checked(traces: [Trace]) -> Set<Text> {
+  var statements = Set<Text>()
+  for trace in traces {
+    for at, step in trace.steps {
+      if step.is_assertion { statements.extend(statements_behind(trace.steps, at)) }
+    }
+  }
+
+  statements
+}
