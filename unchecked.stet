@@ -6,32 +6,39 @@ pub module
 import ./analysis/coverage { Coverage }
 import ./analysis/dependencies
 import ./analysis/influence
-import ./analysis/meaning { branches_point_back, is_checked, is_executed }
+import ./analysis/meaning { branches_point_back, is_chain, is_checked, is_executed }
 import ./analysis/trace as recording
 
 pub type Step = recording.Step
 pub type Trace = recording.Trace
+pub type Run = recording.Run
 pub type BadBranch = recording.BadBranch
 
 pub type Report {
+  pub readonly traces: List<Trace>,
+
   // Each statement of the program that ran is in one of these, in the order that they first ran.
   pub readonly checked: List<Text>,
   pub readonly unchecked: List<Text>,
+  coverage: Coverage,
 }
+  claim @coverage.is_of(@traces, @traces.size)
+  claim every statement: Text { @checked.has(statement) == @coverage.checked.has(statement) }
 
 // Analyzes one test, or a whole suite. A statement is checked if any of the tests checks it.
-pub fn analyze(traces: [Trace]) -> Report fails BadBranch {
-  claim succeeds == every trace in traces { branches_point_back(trace.steps) }
+pub fn analyze(take traces: List<Trace>) -> Report fails BadBranch {
+  claim succeeds == every trace in old traces { branches_point_back(trace.steps) }
+  claim if succeeds { result.traces == old traces }
   claim if succeeds {
     every statement: Text {
-      result.checked.has(statement) == is_checked(traces, statement)
+      result.checked.has(statement) == is_checked(old traces, statement)
     }
   }
 
   // No statement is made up or lost, and none is in both lists.
   claim if succeeds {
     every statement: Text {
-      if is_executed(traces, statement) {
+      if is_executed(old traces, statement) {
         result.checked.has(statement) != result.unchecked.has(statement)
       } else {
         not result.checked.has(statement) and not result.unchecked.has(statement)
@@ -42,18 +49,23 @@ pub fn analyze(traces: [Trace]) -> Report fails BadBranch {
   recording.check_branches(traces)
   var coverage = Coverage {}
   for index, trace in traces {
-    invariant every statement: Text {
-      coverage.executed.has(statement) == is_executed(traces[..index], statement)
-        and coverage.checked.has(statement) == is_checked(traces[..index], statement)
-    }
+    invariant coverage.is_of(traces, index)
 
     found = dependencies.find(trace.steps)
-    coverage.add(trace.steps, influence.mark(trace.steps, found.inputs))
+    coverage.add(traces, index, influence.find_routes(trace.steps, found.inputs))
   }
 
   executed = coverage.executed.keys()
-  Report {
-    checked: executed.filter(statement => coverage.checked.has(statement)),
-    unchecked: executed.filter(statement => not coverage.checked.has(statement)),
-  }
+  checked = executed.filter(statement => coverage.checked.has(statement))
+  unchecked = executed.filter(statement => not coverage.checked.has(statement))
+  Report { traces, checked, unchecked, coverage }
+}
+
+// Returns a shortest chain of steps from a run of this statement to an assertion, in which each
+// step read a value from the one before, or was governed by it. Returns none if it wasn't checked.
+pub fn Report.chain(self, statement: Str) -> List<Run>? {
+  claim (result is not none) == @checked.has(statement)
+  claim if result is some(chain) { is_chain(chain, @traces, statement) }
+
+  @coverage.chain(@traces, statement)
 }

@@ -1,23 +1,55 @@
-// Gathers the statements that a suite's traces executed, and those that they checked.
+// Gathers the statements that a suite's traces executed, and the chains of those that they checked.
 
-import ./influence { are_marks_of }
-import ./meaning { checks, executes, is_run_of }
-import ./trace { Step }
+import ./influence { Route, are_routes_of }
+import ./meaning {
+  has_bearing, is_chain, is_checked, is_executed, is_linked, is_run_of, is_step_of,
+}
+import ./trace { Run, Trace }
 
-// Both sets are in the order that their statements were found.
-pub data Coverage { executed: Set<Text> = Set(), checked: Set<Text> = Set() }
+// The run of a statement that's nearest to an assertion, and the length of its route.
+pub data Start { trace: Size, step: Size, length: Int }
 
-pub fn Coverage.add(edit self, steps: [Step], marks: [Bool]) {
-  proved require are_marks_of(marks, steps)
-  claim every statement: Text {
-    @executed.has(statement) == ((old @executed).has(statement) or executes(steps, statement))
-  }
+pub data Coverage {
+  // These are in the order that they first ran.
+  executed: Set<Text> = Set(),
+  checked: Map<Text, Start> = Map(),
 
-  claim every statement: Text {
-    @checked.has(statement) == ((old @checked).has(statement) or checks(steps, statement))
-  }
+  // This has a list for each trace that's been added.
+  routes: List<List<Route?>> = [],
+}
 
+// Whether this is the coverage of the first `count` traces.
+pub spec fn Coverage.is_of(self, traces: [Trace], count: Int) -> Bool {
+  @routes.size == count
+    and count <= traces.size
+    and (every index, routes in @routes { are_routes_of(routes, traces[index].steps) })
+    and (every statement, start in @checked {
+      start.trace < count and start.is_for(statement, traces)
+    })
+    and every statement: Text {
+      @executed.has(statement) == is_executed(traces[..count], statement)
+        and @checked.has(statement) == is_checked(traces[..count], statement)
+    }
+}
+
+pub spec fn Start.is_for(self, statement: Text, traces: [Trace]) -> Bool {
+  @trace < traces.size
+    and has_bearing(traces[@trace].steps, @step)
+    and is_run_of(traces[@trace].steps[@step], statement)
+}
+
+// Adds the trace at `index`, which has to be the next one.
+pub fn Coverage.add(edit self, traces: [Trace], index: Size, take routes: List<Route?>) {
+  proved require index < traces.size and @is_of(traces, index)
+  proved require are_routes_of(routes, traces[index].steps)
+  claim @is_of(traces, index + 1)
+
+  steps = traces[index].steps
   for at, step in steps {
+    invariant every statement, start in @checked {
+      start.trace <= index and start.is_for(statement, traces)
+    }
+
     invariant every statement: Text {
       @executed.has(statement)
         == ((old @executed).has(statement)
@@ -26,12 +58,41 @@ pub fn Coverage.add(edit self, steps: [Step], marks: [Bool]) {
 
     invariant every statement: Text {
       @checked.has(statement)
-        == ((old @checked).has(statement)
-          or any done in 0..at { is_run_of(steps[done], statement) and marks[done] })
+        == ((old @checked).has(statement) or any done in 0..at {
+          is_run_of(steps[done], statement) and has_bearing(steps, done)
+        })
     }
 
     if step.is_test_code { continue }
     @executed.add(step.statement)
-    if marks[at] { @checked.add(step.statement) }
+    length = routes[at]?.length else continue
+    if @checked.get(step.statement) is some(known) and known.length <= length { continue }
+    @checked[step.statement] = Start { trace: index, step: at, length }
   }
+
+  @routes.push(routes)
+}
+
+pub fn Coverage.chain(self, traces: [Trace], statement: Str) -> List<Run>? {
+  proved require @is_of(traces, traces.size)
+  claim (result is not none) == @checked.has(statement)
+  claim if result is some(chain) { is_chain(chain, traces, statement) }
+  claim terminates
+
+  start = try @checked.get(statement)
+  steps = traces[start.trace].steps
+  routes = @routes[start.trace]
+  var at = start.step
+  var chain: List<Run> = [Run { trace: start.trace, step: at, statement }]
+  while routes[at]?.next is some(next) {
+    invariant has_bearing(steps, at) and chain.size > 0 and is_linked(chain, traces)
+    invariant chain[0].trace == start.trace and chain[0].step == start.step
+    invariant chain[chain.size - 1].step == at
+    decreases steps.size - at
+
+    at = next
+    chain.push(Run { trace: start.trace, step: at, statement: steps[at].statement })
+  }
+
+  chain
 }

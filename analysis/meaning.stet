@@ -1,7 +1,7 @@
 // The words of SPEC.md, as definitions for claims. Nothing here is built, and nothing here calls
 // the code that it judges.
 
-import ./trace { Step, Trace }
+import ./trace { Run, Step, Trace }
 
 pub spec fn branches_point_back(steps: [Step]) -> Bool {
   every at, step in steps {
@@ -65,4 +65,26 @@ pub spec fn is_executed(traces: [Trace], statement: Text) -> Bool {
 
 pub spec fn is_checked(traces: [Trace], statement: Text) -> Bool {
   any trace in traces { checks(trace.steps, statement) }
+}
+
+// Whether a run names a real step, and has that step's statement.
+pub spec fn is_step_of(run: Run, traces: [Trace]) -> Bool {
+  run.trace < traces.size
+    and run.step < traces[run.trace].steps.size
+    and run.statement == traces[run.trace].steps[run.step].statement
+}
+
+// Whether these are steps of one trace, each of which depends on the one before.
+pub spec fn is_linked(chain: [Run], traces: [Trace]) -> Bool {
+  (every run in chain { is_step_of(run, traces) and run.trace == chain[0].trace })
+    and every at in 1..chain.size {
+      depends_on(traces[chain[0].trace].steps, chain[at].step, chain[at - 1].step)
+    }
+}
+
+// Whether a chain leads from a run of this statement to an assertion.
+pub spec fn is_chain(chain: [Run], traces: [Trace], statement: Text) -> Bool {
+  if chain.size == 0 or not is_linked(chain, traces) { return false }
+  steps = traces[chain[0].trace].steps
+  is_run_of(steps[chain[0].step], statement) and steps[chain[chain.size - 1].step].is_assertion
 }

@@ -43,3 +43,6 @@ pub fn check_branches(traces: [Trace]) fails BadBranch {
     }
   }
 }
+
+// Names one step of a suite: the position of its trace, its own position there, and its statement.
+pub data Run { trace: Size, step: Size, statement: Text }

@@ -48,3 +48,17 @@ pub fn checked(traces: [Trace]) -> Set<Text> {
 
   statements
 }
+
+// Counts the steps in a shortest chain, by widening a ring of steps around the assertions.
+pub fn chain_size(steps: [Step], statement: Str) -> Int? {
+  var ring = List.filled_by(steps.size, at => Int(at)).filter(at => steps[at].is_assertion)
+  for size in 1..=steps.size {
+    if ring.any(at => steps[at].statement == statement and not steps[at].is_test_code) {
+      return size
+    }
+
+    ring = Set.of(ring.flat_map(at => sources(steps, at))).keys()
+  }
+
+  none
+}

@@ -1,0 +1,47 @@
+import unchecked { Run, Step, analyze }
+import ./helpers { assertion, random_suite, report_on, run, set_up, suite }
+import ./model
+
+test "a chain follows values and branches, through test code too" {
+  report = report_on([
+    run("flag", writes: "flag"),
+    run("noise", writes: "noise"),
+    run("if", reads: "flag"),
+    run("then", writes: "x", branch: 2),
+    set_up("keep", reads: "x", writes: "y"),
+    assertion("y"),
+  ])
+
+  chain = report.chain("flag") else panic("flag is checked")
+  expect chain.map(link => link.step) == [0, 2, 3, 4, 5]
+  expect chain.map(link => link.statement) == ["flag", "if", "then", "keep", "assert y"]
+  expect report.chain(each("noise", "keep", "never ran")) is none
+}
+
+test "a chain is the shortest in any test, and the earliest of those" {
+  long: List<Step> = [run("a", writes: "x"), run("b", reads: "x", writes: "y"), assertion("y")]
+  short = long + [assertion("x")]
+  expect analyze(suite([long, short, short])).chain("a")
+    == [Run { trace: 1, step: 0, statement: "a" }, Run { trace: 1, step: 3, statement: "assert x" }]
+}
+
+test "an assertion in the program is its own chain" {
+  report = report_on([Step { statement: "inline", is_assertion: true }])
+  expect report.chain("inline") == [Run { trace: 0, step: 0, statement: "inline" }]
+}
+
+test "each checked statement has a real chain, as short as the model's" (seed: u64) {
+  traces = random_suite(seed)
+  report = analyze(traces)
+  for statement in report.unchecked { expect report.chain(statement) is none }
+  for statement in report.checked {
+    chain = report.chain(statement) else panic("{statement} has no chain")
+    steps = traces[chain[0].trace].steps
+    expect chain[0].statement == statement and steps[chain[chain.size - 1].step].is_assertion
+    for at in 1..chain.size {
+      expect model.sources(steps, chain[at].step).has(chain[at - 1].step)
+    }
+
+    expect chain.size == traces.filter_map(trace => model.chain_size(trace.steps, statement)).min()
+  }
+}
