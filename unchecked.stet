@@ -3,6 +3,7 @@
 
 pub module
 
+import ./analysis/constants { are_constant_assertions }
 import ./analysis/coverage { Coverage }
 import ./analysis/dependencies
 import ./analysis/influence
@@ -20,6 +21,10 @@ pub type Report {
   // Each statement of the program that ran is in one of these, in the order that they first ran.
   pub readonly checked: List<Text>,
   pub readonly unchecked: List<Text>,
+
+  // The assertions that depend only on test constants. Each is listed once for a test, at its first
+  // run, and only if all of its runs in that test were constant.
+  pub readonly constant_assertions: List<Run>,
   coverage: Coverage,
 }
   claim @coverage.is_of(@traces, @traces.size)
@@ -46,19 +51,25 @@ pub fn analyze(take traces: List<Trace>) -> Report fails BadBranch {
     }
   }
 
+  claim if succeeds {
+    are_constant_assertions(result.constant_assertions, old traces, old traces.size)
+  }
+
   recording.check_branches(traces)
-  var coverage = Coverage {}
+  var coverage = Coverage {}, constant_assertions = List<Run>()
   for index, trace in traces {
     invariant coverage.is_of(traces, index)
+    invariant are_constant_assertions(constant_assertions, traces, index)
 
     found = dependencies.find(trace.steps)
     coverage.add(traces, index, influence.find_routes(trace.steps, found.inputs))
+    constants.add_assertions(edit constant_assertions, traces, index, found.inputs)
   }
 
   executed = coverage.executed.keys()
   checked = executed.filter(statement => coverage.checked.has(statement))
   unchecked = executed.filter(statement => not coverage.checked.has(statement))
-  Report { traces, checked, unchecked, coverage }
+  Report { traces, checked, unchecked, constant_assertions, coverage }
 }
 
 // Returns a shortest chain of steps from a run of this statement to an assertion, in which each

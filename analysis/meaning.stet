@@ -88,3 +88,27 @@ pub spec fn is_chain(chain: [Run], traces: [Trace], statement: Text) -> Bool {
   steps = traces[chain[0].trace].steps
   is_run_of(steps[chain[0].step], statement) and steps[chain[chain.size - 1].step].is_assertion
 }
+
+// Whether nothing reached a step but the test's own constants: no statement of the program, and no
+// value from before the trace began.
+pub spec fn is_constant(steps: [Step], at: Int) -> Bool {
+  decreases at
+
+  if not 0 <= at < steps.size or reads_from_outside(steps, at) { return false }
+  every earlier in 0..at {
+    if depends_on(steps, at, earlier) {
+      steps[earlier].is_test_code and is_constant(steps, earlier)
+    }
+  }
+}
+
+pub spec fn is_assertion_of(step: Step, statement: Text) -> Bool {
+  step.is_assertion and step.statement == statement
+}
+
+// Whether a test ran this assertion, and it was constant each time.
+pub spec fn is_constant_assertion(steps: [Step], statement: Text) -> Bool {
+  (any step in steps { is_assertion_of(step, statement) }) and every at, step in steps {
+    if is_assertion_of(step, statement) { is_constant(steps, at) }
+  }
+}

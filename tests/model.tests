@@ -1,6 +1,6 @@
 // A slow, plain version of the analysis, written from SPEC.md. It calls none of the package's code.
 
-import unchecked { Step, Trace }
+import unchecked { Run, Step, Trace }
 
 pub fn latest_write(steps: [Step], location: Str, reader: Int) -> Int? {
   steps[..reader].find_last_where(step => step.writes.has(location))
@@ -61,4 +61,27 @@ pub fn chain_size(steps: [Step], statement: Str) -> Int? {
   }
 
   none
+}
+
+fn is_constant(steps: [Step], assertion: Int) -> Bool {
+  slice(steps, assertion).all(at => {
+    is_all_known = steps[at].reads.all(location => latest_write(steps, location, at) is not none)
+    is_all_known and (at == assertion or steps[at].is_test_code)
+  })
+}
+
+pub fn constant_assertions(traces: [Trace]) -> List<Run> {
+  var found = List<Run>()
+  for index, trace in traces {
+    steps = trace.steps
+    assertions = List.filled_by(steps.size, at => Int(at)).filter(at => steps[at].is_assertion)
+    for at in assertions {
+      runs = assertions.filter(other => steps[other].statement == steps[at].statement)
+      if runs[0] == at and runs.all(run => is_constant(steps, run)) {
+        found.push(Run { trace: index, step: at, statement: steps[at].statement })
+      }
+    }
+  }
+
+  found
 }
