@@ -8,11 +8,13 @@ import ./analysis/coverage { Coverage }
 import ./analysis/dependencies
 import ./analysis/influence
 import ./analysis/meaning { branches_point_back, is_chain, is_checked, is_executed }
+import ./analysis/suggestions as choosing
 import ./analysis/trace as recording
 
 pub type Step = recording.Step
 pub type Trace = recording.Trace
 pub type Run = recording.Run
+pub type Suggestion = choosing.Suggestion
 pub type BadBranch = recording.BadBranch
 
 pub type Report {
@@ -27,6 +29,7 @@ pub type Report {
   pub readonly constant_assertions: List<Run>,
   coverage: Coverage,
 }
+  claim every trace in @traces { branches_point_back(trace.steps) }
   claim @coverage.is_of(@traces, @traces.size)
   claim every statement: Text { @checked.has(statement) == @coverage.checked.has(statement) }
 
@@ -80,3 +83,8 @@ pub fn Report.chain(self, statement: Str) -> List<Run>? {
 
   @coverage.chain(@traces, statement)
 }
+
+// Works out which leftover values to assert. The first covers the most unchecked statements, each
+// later one covers the most of those that remain, and together they cover all that leftovers can.
+// A tie goes to the earlier test, and then to the value that was written later.
+pub fn Report.suggestions(self) -> List<Suggestion> { choosing.choose(@traces, @unchecked) }

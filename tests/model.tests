@@ -1,6 +1,6 @@
 // A slow, plain version of the analysis, written from SPEC.md. It calls none of the package's code.
 
-import unchecked { Run, Step, Trace }
+import unchecked { Run, Step, Suggestion, Trace }
 
 pub fn latest_write(steps: [Step], location: Str, reader: Int) -> Int? {
   steps[..reader].find_last_where(step => step.writes.has(location))
@@ -84,4 +84,38 @@ pub fn constant_assertions(traces: [Trace]) -> List<Run> {
   }
 
   found
+}
+
+// Lists every leftover value with all that's behind it, in the order that breaks ties.
+fn leftovers(traces: [Trace]) -> List<Suggestion> {
+  var found = List<Suggestion>()
+  for index, trace in traces {
+    for at, step in reverse trace.steps {
+      for location in step.writes {
+        if latest_write(trace.steps, location, trace.steps.size) != at { continue }
+        written_by = Run { trace: index, step: at, statement: step.statement }
+        found.push(Suggestion { location, written_by, covers: statements_behind(trace.steps, at) })
+      }
+    }
+  }
+
+  found
+}
+
+pub fn suggestions(traces: [Trace]) -> List<Suggestion> {
+  values = leftovers(traces)
+  done = checked(traces)
+  var remaining = executed(traces).filter(statement => not done.has(statement))
+  var chosen = List<Suggestion>()
+  loop {
+    var best: Suggestion? = none
+    for value in values {
+      covers = remaining.filter(statement => value.covers.has(statement))
+      if covers.size > (best?.covers.size else 0) { best = Suggestion { ..value, covers } }
+    }
+
+    next = best else return chosen
+    remaining.retain(statement => not next.covers.has(statement))
+    chosen.push(next)
+  }
 }

@@ -1,0 +1,85 @@
+import unchecked { Run, Step, Suggestion, analyze }
+import ./helpers { assertion, random_suite, report_on, run, set_up, suite }
+import ./model
+
+fn advice(steps: List<Step>) -> List<Text> {
+  report_on(steps).suggestions().map(each => "{each.location}: {each.covers.join(" ")}")
+}
+
+test "the value with the most behind it comes first, and checked statements don't count" {
+  expect advice([
+    run("a", writes: "x"),
+    run("b", reads: "x", writes: "x"),
+    run("c", reads: "x", writes: "small"),
+    run("if"),
+    run("d", writes: "large", branch: 3),
+    run("e", writes: "tiny"),
+    assertion("x"),
+  ]) == ["large: if d", "tiny: e", "small: c"]
+}
+
+test "a later suggestion is ranked by what the earlier ones leave" {
+  expect advice([
+    run("a", writes: "x"),
+    run("b", reads: "x", writes: "x"),
+    run("c", reads: "x", writes: "twin"),
+    run("d", reads: "x", writes: "first"),
+    run("e", writes: "other"),
+    run("f", reads: "other", writes: "other"),
+  ]) == ["first: a b d", "other: e f", "twin: c"]
+}
+
+test "a statement counts once, however often it ran" {
+  again = run("loop", reads: "sum", writes: "sum")
+  steps: List<Step> = [
+    run("a", writes: "x"),
+    run("b", reads: "x", writes: "x"),
+    again,
+    again,
+    again,
+  ]
+  expect advice(steps) == ["x: a b", "sum: loop"]
+}
+
+test "an overwritten value isn't suggested, and nor is one that covers nothing" {
+  expect advice([run("lost", writes: "x"), set_up("reset", writes: "x")]) == []
+  expect advice([run("both", writes: "x y"), set_up("reset", writes: "x")]) == ["y: both"]
+}
+
+test "a suggestion names its test, and counts nothing that another test checks" {
+  report = analyze(suite([
+    [run("a", writes: "x"), assertion("x")],
+    [run("a", writes: "x"), run("b", reads: "x", writes: "y"), set_up("keep", "y", "result")],
+  ]))
+
+  written_by = Run { trace: 1, step: 2, statement: "keep" }
+  expect report.suggestions() == [Suggestion { location: "result", written_by, covers: ["b"] }]
+}
+
+test "a history can end on either side of a block's edge" {
+  names = List.filled_by(each(63, 64, 65, 128, 129), n => "s{n}")
+  expect advice(names.map(name => run(name, "x", "x"))) == ["x: {names.join(" ")}"]
+}
+
+test "the suggestions are the model's" (seed: u64) {
+  traces = random_suite(seed)
+  expect analyze(traces).suggestions() == model.suggestions(traces)
+}
+
+test "the suggestions are the model's when there are several blocks of statements" {
+  traces = random_suite(u64(each(0..12)), max_steps: 250, statements: 400)
+  expect analyze(traces).suggestions() == model.suggestions(traces)
+}
+
+test "asserting each suggestion in turn checks just what it promised" (seed: u64) {
+  var report = analyze(random_suite(seed))
+  for suggestion in report.suggestions() {
+    var traces = report.traces
+    traces[suggestion.written_by.trace].steps.push(assertion(suggestion.location))
+    promised = Set.of(report.checked + suggestion.covers)
+    report = analyze(traces)
+    expect Set.of(report.checked) == promised
+  }
+
+  expect report.suggestions() == []
+}
