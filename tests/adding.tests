@@ -1,0 +1,22 @@
+import unchecked { Step, analyze }
+import ./helpers { assertion, random_suite, report_on, run }
+
+test "an assertion that's inserted anywhere loses no checked statement" (seed: u64, reads: u8) {
+  traces = random_suite(seed)
+  before = analyze(traces)
+  for gap in 0..=traces[0].steps.size {
+    var longer = traces
+    for edit step in longer[0].steps {
+      if step.branch is some(branch) and branch >= gap { step.branch = branch + 1 }
+    }
+
+    longer[0].steps.insert(gap, assertion("v{reads % 4}"))
+    expect Set.of(analyze(longer).checked).has_all(Set.of(before.checked))
+  }
+}
+
+// This is the one exception, which NOTES.md explains.
+test "an assertion that overwrites a value hides the earlier write, as any step would" {
+  overwriting = Step { ..assertion(""), writes: ["x"] }
+  expect report_on([run("a", writes: "x"), overwriting, assertion("x")]).unchecked == ["a"]
+}
