@@ -88,3 +88,32 @@ pub fn Report.chain(self, statement: Str) -> List<Run>? {
 // later one covers the most of those that remain, and together they cover all that leftovers can.
 // A tie goes to the earlier test, and then to the value that was written later.
 pub fn Report.suggestions(self) -> List<Suggestion> { choosing.choose(@traces, @unchecked) }
+
+// Describes the unchecked statements, the constant assertions and the suggestions, for a person to
+// read. Chains can be as long as their traces, so they're left to `chain`.
+pub fn Report.summary(self) -> Text {
+  executed = @checked.size + @unchecked.size
+  var out =
+    "Checked {@checked.size} of the {executed.with_noun("statement", "statements")} that ran."
+  add_section(edit out, "Ran but never checked", @unchecked)
+  add_section(
+    edit out,
+    "Assertions that depend only on test constants",
+    @constant_assertions.map(run => {
+      "{run.statement} (step {run.step} of \"{@traces[run.trace].name}\")"
+    }),
+  )
+
+  add_section(edit out, "Values to check next", @suggestions().map(suggestion => {
+    name = @traces[suggestion.written_by.trace].name
+    "{suggestion.location} at the end of \"{name}\" would cover {suggestion.covers.size} more"
+  }))
+
+  out
+}
+
+fn add_section(edit out: Text, title: Str, lines: [Text]) {
+  if lines.is_empty() { return }
+  out.add("\n\n{title}:")
+  for line in lines { out.add("\n  {line}") }
+}

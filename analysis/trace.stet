@@ -1,5 +1,6 @@
 // What the user records of a test's run.
 
+import json { Json }
 import ./meaning { branches_point_back }
 
 // One run of one statement. Statements and locations are names of the user's choice, which are the
@@ -21,6 +22,9 @@ pub data Step {
 
 // The steps of one test, in the order that they ran.
 pub data Trace { name: Text, steps: List<Step> }
+
+pub Step is Json
+pub Trace is Json
 
 // A step's branch isn't an earlier step of its trace. Both positions count from 0.
 pub data BadBranch { trace: Size, step: Size, branch: Int }

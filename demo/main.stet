@@ -1,0 +1,27 @@
+// A program that uses the package. It reads a JSON list of traces, such as cart.json, and prints
+// their summary, and then the chain of each statement that's named after the file.
+
+import io
+import json
+import unchecked { Report, Trace }
+
+fn print_chain(report: Report, statement: Str) {
+  chain = report.chain(statement) else return Console.print("\nNo assertion checks {statement}")
+
+  Console.print("\nChecked in \"{report.traces[chain[0].trace].name}\":")
+  for run in chain { Console.print("  step {run.step}: {run.statement}") }
+}
+
+fn main() -> u8 {
+  args = Env.args()
+  file = args.first() else {
+    Log.line("usage: demo TRACES.json [STATEMENT...]")
+    return 2
+  }
+
+  // A misspelled field would silently lose a dependency, so unknown fields are refused.
+  report = unchecked.analyze(json.decode_strict<List<Trace>>(io.read("{file}")))
+  Console.print(report.summary())
+  for statement in args[1..] { print_chain(report, statement) }
+  0
+}

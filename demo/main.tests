@@ -1,0 +1,49 @@
+import server/scenarios { CommandResult, run_command, write_file }
+
+const cart: [u8] = embed "cart.json"
+
+test "the cart's test runs every line, and checks fewer than half" with scenarios {
+  scenarios.run(main, autostart: false, () => {
+    write_file("cart.json", cart)
+    stdout = """
+      Checked 3 of the 7 statements that ran.
+
+      Ran but never checked:
+        cart:3 total -= 10
+        cart:5 tax = total / 5
+        cart:6 order.due = total + tax
+        cart:7 orders_placed += 1
+
+      Assertions that depend only on test constants:
+        test:4 assert price == 120 (step 9 of "checkout works")
+
+      Values to check next:
+        order.due at the end of "checkout works" would cover 3 more
+        orders_placed at the end of "checkout works" would cover 1 more
+
+      Checked in "checkout works":
+        step 1: cart:1 total = price
+        step 2: cart:2 if total > 100
+        step 4: cart:4 free_shipping = true
+        step 8: test:3 assert free_shipping
+
+      No assertion checks other
+
+      """
+
+    expect run_command("cart.json 'cart:1 total = price' other") == CommandResult { stdout }
+  })
+}
+
+test "a misspelled field or a bad branch is refused" with scenarios {
+  scenarios.run(main, autostart: false, () => {
+    for (field, complaint) in [
+      (`"read": ["x"]`, "read"),
+      (`"branch": 0`, "isn't an earlier step"),
+    ] {
+      write_file("bad.json", `[{"name": "t", "steps": [{"statement": "a", ` + field + "}]}]")
+      result = run_command("bad.json")
+      expect result.exit_code == 1 and result.stdout == "" and result.stderr.contains(complaint)
+    }
+  })
+}
