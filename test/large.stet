@@ -1,0 +1,71 @@
+// Runs long traces through the package, in the shapes that would make a plain search quadratic.
+
+import unchecked { Report, Step, Trace }
+
+const length = 1_000_000
+
+fn update(statement: Text, location: Str) -> Step {
+  Step { statement, reads: [location], writes: [location] }
+}
+
+// One value passes through 10,000 statements, again and again.
+fn history(size: Size) -> List<Step> { List.filled_by(size, at => update("s{at % 10_000}", "x")) }
+
+fn analyze_one(take steps: List<Step>) -> Report {
+  unchecked.analyze([Trace { name: "large", steps }])
+}
+
+fn is_long_chain_followed() -> Bool {
+  var steps: List<Step> = [update("first", "x")]
+  steps.append(history(length))
+  steps.push(Step { statement: "assert", reads: ["x"], is_assertion: true, is_test_code: true })
+  report = analyze_one(steps)
+  report.checked.size == 10_001 and report.chain("first")?.size == length + 2
+}
+
+// 100,000 leftovers share one long history, and each of 1,000 statements adds a little to it.
+fn is_shared_history_counted() -> Bool {
+  var steps = history(length)
+  for at in 0..100_000 {
+    steps.push(Step { statement: "store{at % 1000}", reads: ["x"], writes: ["items[{at}]"] })
+  }
+
+  suggestions = analyze_one(steps).suggestions()
+  suggestions.size == 1000
+    and suggestions[0].location == "items[99999]"
+    and suggestions[0].covers.size == 10_001
+    and suggestions[1..].all(each => each.covers.size == 1)
+}
+
+fn are_separate_values_suggested() -> Bool {
+  analyze_one(List.filled_by(100_000, at => update("s{at}", "v{at}"))).suggestions().size == 100_000
+}
+
+// Each of 5,000 tests runs 100 statements that they all share, and 100 of its own.
+fn is_large_suite_covered() -> Bool {
+  traces = List.filled_by(5000, index => {
+    steps = List.filled_by(200, at => update(if at < 100 { "s{at}" } else { "s{index}.{at}" }, "x"))
+    Trace { name: "test {index}", steps }
+  })
+
+  suggestions = unchecked.analyze(traces).suggestions()
+  suggestions.size == 5000 and suggestions.sum(each => each.covers.size) == 500_100
+}
+
+fn passes(name: Str, check: fn() -> Bool fails unchecked.BadBranch) -> Bool {
+  start = Clock.monotonic()
+  is_right = check()
+  Console.print("{name}: {if is_right { "ok" } else { "WRONG" }} in {Clock.monotonic() - start}")
+  is_right
+}
+
+fn main() -> u8 {
+  results = [
+    passes("a long chain", is_long_chain_followed),
+    passes("a shared history", is_shared_history_counted),
+    passes("separate values", are_separate_values_suggested),
+    passes("a large suite", is_large_suite_covered),
+  ]
+
+  if results.has(false) { 1 } else { 0 }
+}
