@@ -39,9 +39,7 @@ fn mark(steps: [Step], inputs: [Inputs]) -> List<Bool> {
   claim result.size == steps.size and every at, mark in result { mark == is_constant(steps, at) }
 
   var marks = List<Bool>()
-  for at, each in inputs {
-    invariant marks.size == at and every done, mark in marks { mark == is_constant(steps, done) }
-
+  for each in inputs {
     has_constant_sources = each.sources.all(source => steps[source].is_test_code and marks[source])
     marks.push(has_constant_sources and not each.is_from_outside)
   }

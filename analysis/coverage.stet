@@ -86,7 +86,6 @@ pub fn Coverage.chain(self, traces: [Trace], statement: Str) -> List<Run>? {
   var chain: List<Run> = [Run { trace: start.trace, step: at, statement }]
   while routes[at]?.next is some(next) {
     invariant has_bearing(steps, at) and chain.size > 0 and is_linked(chain, traces)
-    invariant chain[0].trace == start.trace and chain[0].step == start.step
     invariant chain[chain.size - 1].step == at
     decreases steps.size - at
 

@@ -47,6 +47,8 @@ pub fn find(steps: [Step]) -> Dependencies {
   inputs.reserve(steps.size)
   for at, step in steps {
     invariant inputs.size == at and every done, each in inputs { is_inputs_of(each, steps, done) }
+
+    // The map only knows of earlier steps, so a step never reads its own write.
     invariant are_last_writers(last_writers, steps, at)
 
     inputs.push(inputs_of(steps, at, last_writers))

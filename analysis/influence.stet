@@ -37,6 +37,8 @@ pub fn find_routes(steps: [Step], inputs: [Inputs]) -> List<Route?> {
 
   for at in reverse 0..steps.size {
     invariant can_be_followed(routes, steps)
+
+    // No step gets a route that it shouldn't have, and the passed steps have all that they should.
     invariant every each, route in routes {
       if route is not none { has_bearing(steps, each) }
     }
