@@ -14,3 +14,12 @@
 4. Each checked statement comes with a chain of steps that really leads to an assertion.
 5. An assertion is called constant exactly when nothing but the test's own constants reached it.
 6. If I assert a suggested value, I cover just the statements that I was promised, and no other leftover value would have covered more.
+
+## Other rules that a user would notice
+
+- Statements and locations are the same only if they're spelled exactly the same.
+- A location that's read before any write holds a value from outside. It isn't an error, and it isn't a test constant.
+- An assertion that a branch of the program governs isn't constant, even if it reads nothing.
+- An assertion that isn't marked as test code is a statement of the program, and checks itself.
+- Of chains that are equally short, the one that starts in the earliest test, at the earliest step, is given.
+- Suggestions are chosen one at a time, so they may not be the fewest that would do. A tie goes to the earlier test, then the later write, then the step's first location. A value that would cover nothing new isn't suggested.
