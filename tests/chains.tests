@@ -25,6 +25,25 @@ test "a chain is the shortest in any test, and the earliest of those" {
     == [Run { trace: 1, step: 0, statement: "a" }, Run { trace: 1, step: 3, statement: "assert x" }]
 }
 
+test "of a statement's runs in one test, the nearest starts the chain, and the earliest of those" {
+  report = report_on([
+    run("a", writes: "far"),
+    run("b", reads: "far", writes: "x"),
+    run("a", writes: "y"),
+    run("a", writes: "z"),
+    assertion("z"),
+    assertion("x y"),
+  ])
+
+  expect report.chain("a")?.map(link => link.step) == [2, 5]
+}
+
+test "an earlier test wins a tie, even if its run is at a later step" {
+  steps: List<Step> = [run("a", writes: "x"), assertion("x")]
+  expect analyze(suite([[run("wait")] + steps, steps])).chain("a")
+    == [Run { trace: 0, step: 1, statement: "a" }, Run { trace: 0, step: 2, statement: "assert x" }]
+}
+
 test "an assertion in the program is its own chain" {
   report = report_on([Step { statement: "inline", is_assertion: true }])
   expect report.chain("inline") == [Run { trace: 0, step: 0, statement: "inline" }]
@@ -43,5 +62,14 @@ test "each checked statement has a real chain, as short as the model's" (seed: u
     }
 
     expect chain.size == traces.filter_map(trace => model.chain_size(trace.steps, statement)).min()
+  }
+}
+
+test "each chain starts where the model's does" (seed: u64) {
+  // With so few statements, most have several runs that tie.
+  traces = random_suite(seed, statements: 3)
+  report = analyze(traces)
+  for statement in report.checked {
+    expect report.chain(statement)?.first() == model.chain_start(traces, statement)
   }
 }

@@ -63,6 +63,31 @@ pub fn chain_size(steps: [Step], statement: Str) -> Int? {
   none
 }
 
+// Counts the links from a step to the nearest assertion, by searching forward.
+fn distance(steps: [Step], start: Int) -> Int? {
+  var ring = Set.of([start])
+  for links in 0..steps.size {
+    if ring.any(at => steps[at].is_assertion) { return links }
+    all_steps = List.filled_by(steps.size, at => Int(at))
+    ring = Set.of(all_steps.filter(at => sources(steps, at).any(source => ring.has(source))))
+  }
+
+  none
+}
+
+// Finds the first run of a statement that's as near to an assertion as any.
+pub fn chain_start(traces: [Trace], statement: Str) -> Run? {
+  size = try traces.filter_map(trace => chain_size(trace.steps, statement)).min()
+  for index, trace in traces {
+    for at, step in trace.steps {
+      if step.statement != statement or step.is_test_code { continue }
+      if distance(trace.steps, at) == size - 1 { return Run { trace: index, step: at, statement } }
+    }
+  }
+
+  none
+}
+
 fn is_constant(steps: [Step], assertion: Int) -> Bool {
   slice(steps, assertion).all(at => {
     is_all_known = steps[at].reads.all(location => latest_write(steps, location, at) is not none)
