@@ -1,3 +1,4 @@
+import unchecked { Trace, analyze }
 import ./helpers { assertion, report_on, run }
 
 test "a summary leaves out the sections that are empty" {
@@ -19,5 +20,33 @@ test "a summary has a line for each finding" {
 
     Values to check next:
       x at the end of "test 0" would cover 1 more
+    """
+}
+
+test "each line of a summary names the test that it's about" {
+  report = analyze([
+    Trace { name: "thorough", steps: [run("a", writes: "x"), assertion("x")] },
+    Trace { name: "hasty", steps: [run("b", writes: "y"), assertion("")] },
+    Trace {
+      name: "hopeful",
+      steps: [assertion(""), run("c", writes: "z"), run("d", reads: "z", writes: "z")],
+    },
+  ])
+
+  expect report.summary() == """
+    Checked 1 of the 4 statements that ran.
+
+    Ran but never checked:
+      b
+      c
+      d
+
+    Assertions that depend only on test constants:
+      assert  (step 1 of "hasty")
+      assert  (step 0 of "hopeful")
+
+    Values to check next:
+      z at the end of "hopeful" would cover 2 more
+      y at the end of "hasty" would cover 1 more
     """
 }
