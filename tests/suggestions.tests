@@ -1,4 +1,4 @@
-import unchecked { Run, Step, Suggestion, analyze }
+import unchecked { Run, Step, Suggestion, Trace, analyze }
 import ./helpers { assertion, random_suite, report_on, run, set_up, suite }
 import ./model
 
@@ -71,8 +71,9 @@ test "the suggestions are the model's when there are several blocks of statement
   expect analyze(traces).suggestions() == model.suggestions(traces)
 }
 
-test "asserting each suggestion in turn checks just what it promised" (seed: u64) {
-  var report = analyze(random_suite(seed))
+// Asserts each suggestion in turn, and sees what the analysis then calls checked.
+fn expect_promises_kept(original: List<Trace>) {
+  var report = analyze(original)
   for suggestion in report.suggestions() {
     var traces = report.traces
     traces[suggestion.written_by.trace].steps.push(assertion(suggestion.location))
@@ -82,4 +83,32 @@ test "asserting each suggestion in turn checks just what it promised" (seed: u64
   }
 
   expect report.suggestions() == []
+}
+
+test "asserting each suggestion in turn checks just what it promised" (seed: u64) {
+  expect_promises_kept(random_suite(seed))
+}
+
+// The first test numbers 200 statements, which fill more than three blocks, and leaves no value.
+// The others then run them in any order.
+fn suite_of_several_blocks(seed: u64) -> List<Trace> {
+  numbering = Trace { name: "numbering", steps: List.filled_by(200, n => run("s{n}")) }
+  [numbering] + random_suite(seed, max_steps: 60, statements: 200)
+}
+
+test "suggestions keep their promises when there are several blocks of statements" (seed: u64) {
+  traces = suite_of_several_blocks(seed)
+  expect analyze(traces).suggestions() == model.suggestions(traces)
+  expect_promises_kept(traces)
+}
+
+test "statements that have the same bit in different blocks aren't confused" {
+  expect advice(
+    List.filled_by(130, n => run("s{n}")) + [
+      run("s129", writes: "x"),
+      run("s1", reads: "x", writes: "x"),
+      run("s65", writes: "y"),
+      run("s1", reads: "y", writes: "y"),
+    ]
+  ) == ["y: s1 s65", "x: s129"]
 }
