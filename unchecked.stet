@@ -7,7 +7,7 @@ import ./analysis/constants { are_constant_assertions }
 import ./analysis/coverage { Coverage }
 import ./analysis/dependencies
 import ./analysis/influence
-import ./analysis/meaning { branches_point_back, is_chain, is_checked, is_executed }
+import ./analysis/meaning { branches_point_back, has_no_repeats, is_chain, is_checked, is_executed }
 import ./analysis/suggestions as choosing
 import ./analysis/trace as recording
 
@@ -52,6 +52,11 @@ pub fn analyze(take traces: List<Trace>) -> Report fails BadBranch {
         not result.checked.has(statement) and not result.unchecked.has(statement)
       }
     }
+  }
+
+  // Neither list has a statement twice, so their sizes count statements.
+  claim if succeeds {
+    has_no_repeats(result.checked) and has_no_repeats(result.unchecked)
   }
 
   claim if succeeds {

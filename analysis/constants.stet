@@ -1,23 +1,35 @@
 // Finds the assertions that depend only on a test's own constants.
 
 import ./dependencies { Inputs, are_inputs_of }
-import ./meaning { is_assertion_of, is_constant, is_constant_assertion, is_step_of }
+import ./meaning {
+  is_assertion_of, is_constant, is_constant_assertion, is_earlier, is_first_assertion_of,
+  is_step_of,
+}
 import ./trace { Run, Step, Trace }
 
-// Whether these runs name just the constant assertions of the first `count` traces.
+// Whether these runs name just the constant assertions of the first `count` traces. They're first
+// runs, in the order that they ran, so a test's assertion is never listed twice.
 pub spec fn are_constant_assertions(runs: [Run], traces: [Trace], count: Int) -> Bool {
-  (every run in runs { is_reportable(run, traces) }) and every index, trace in traces {
-    every step in trace.steps {
-      if index < count and is_constant_assertion(trace.steps, step.statement) {
-        any run in runs { run.trace == index and run.statement == step.statement }
+  (every run in runs { run.trace < count and is_reportable(run, traces) })
+    and are_in_order(runs)
+    and every index, trace in traces {
+      every step in trace.steps {
+        if index < count and is_constant_assertion(trace.steps, step.statement) {
+          any run in runs { run.trace == index and run.statement == step.statement }
+        }
       }
     }
+}
+
+spec fn are_in_order(runs: [Run]) -> Bool {
+  every at, run in runs {
+    every before in 0..at { is_earlier(runs[before], run) }
   }
 }
 
 spec fn is_reportable(run: Run, traces: [Trace]) -> Bool {
   is_step_of(run, traces)
-    and traces[run.trace].steps[run.step].is_assertion
+    and is_first_assertion_of(traces[run.trace].steps, run.step, run.statement)
     and is_constant_assertion(traces[run.trace].steps, run.statement)
 }
 
@@ -47,13 +59,22 @@ fn mark(steps: [Step], inputs: [Inputs]) -> List<Bool> {
   marks
 }
 
+spec fn is_rising(positions: [Size]) -> Bool {
+  every at, position in positions {
+    every before in 0..at { positions[before] < position }
+  }
+}
+
 fn first_runs(steps: [Step], marks: [Bool]) -> List<Size> {
   proved require marks.size == steps.size
   proved require every at, mark in marks { mark == is_constant(steps, at) }
   claim every at in result {
-    at < steps.size and steps[at].is_assertion and is_constant_assertion(steps, steps[at].statement)
+    at < steps.size
+      and is_first_assertion_of(steps, at, steps[at].statement)
+      and is_constant_assertion(steps, steps[at].statement)
   }
 
+  claim is_rising(result)
   claim every step in steps {
     if is_constant_assertion(steps, step.statement) {
       any at in result { steps[at].statement == step.statement }
@@ -62,7 +83,11 @@ fn first_runs(steps: [Step], marks: [Bool]) -> List<Size> {
 
   var first = Map<Text, Size>(), varying = Set<Text>()
   for at, step in steps {
-    invariant every statement, run in first { run < at and is_assertion_of(steps[run], statement) }
+    invariant every statement, run in first {
+      run < at and is_first_assertion_of(steps, run, statement)
+    }
+
+    invariant is_rising(first.values())
     invariant every done in 0..at {
       if steps[done].is_assertion { first.has(steps[done].statement) }
     }

@@ -67,6 +67,10 @@ pub spec fn is_checked(traces: [Trace], statement: Text) -> Bool {
   any trace in traces { checks(trace.steps, statement) }
 }
 
+pub spec fn has_no_repeats(statements: [Text]) -> Bool {
+  statements.all_distinct(statement => statement)
+}
+
 // Whether a run names a real step, and has that step's statement.
 pub spec fn is_step_of(run: Run, traces: [Trace]) -> Bool {
   run.trace < traces.size
@@ -111,4 +115,16 @@ pub spec fn is_constant_assertion(steps: [Step], statement: Text) -> Bool {
   (any step in steps { is_assertion_of(step, statement) }) and every at, step in steps {
     if is_assertion_of(step, statement) { is_constant(steps, at) }
   }
+}
+
+// Whether this step is the first time that its test ran this assertion.
+pub spec fn is_first_assertion_of(steps: [Step], at: Int, statement: Text) -> Bool {
+  0 <= at < steps.size
+    and is_assertion_of(steps[at], statement)
+    and every earlier in 0..at { not is_assertion_of(steps[earlier], statement) }
+}
+
+// Whether one run is in an earlier test than another, or earlier in the same test.
+pub spec fn is_earlier(a: Run, b: Run) -> Bool {
+  a.trace < b.trace or (a.trace == b.trace and a.step < b.step)
 }
