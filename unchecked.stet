@@ -7,7 +7,9 @@ import ./analysis/constants { are_constant_assertions }
 import ./analysis/coverage { Coverage }
 import ./analysis/dependencies
 import ./analysis/influence
-import ./analysis/meaning { branches_point_back, has_no_repeats, is_chain, is_checked, is_executed }
+import ./analysis/meaning {
+  branches_point_back, has_no_repeats, is_as_good, is_chain, is_checked, is_executed,
+}
 import ./analysis/suggestions as choosing
 import ./analysis/trace as recording
 
@@ -85,6 +87,13 @@ pub fn analyze(take traces: List<Trace>) -> Report fails BadBranch {
 pub fn Report.chain(self, statement: Str) -> List<Run>? {
   claim (result is not none) == @checked.has(statement)
   claim if result is some(chain) { is_chain(chain, @traces, statement) }
+
+  // No chain in any test is shorter, and none that's as short starts earlier.
+  claim if result is some(chain) {
+    every other: List<Run> {
+      if is_chain(other, @traces, statement) { is_as_good(chain, other) }
+    }
+  }
 
   @coverage.chain(@traces, statement)
 }

@@ -1,10 +1,10 @@
 // Gathers the statements that a suite's traces executed, and the chains of those that they checked.
 
-import ./influence { Route, are_routes_of }
+import ./influence { Route, are_routes_of, route_is_shortest }
 import ./meaning {
-  has_bearing, is_chain, is_checked, is_executed, is_linked, is_run_of, is_step_of,
+  has_bearing, is_as_good, is_chain, is_checked, is_executed, is_linked, is_run_of, is_step_of,
 }
-import ./trace { Run, Trace }
+import ./trace { Run, Step, Trace }
 
 // The run of a statement that's nearest to an assertion, and the length of its route.
 pub data Start { trace: Size, step: Size, length: Int }
@@ -24,7 +24,12 @@ pub spec fn Coverage.is_of(self, traces: [Trace], count: Int) -> Bool {
     and count <= traces.size
     and (every index, routes in @routes { are_routes_of(routes, traces[index].steps) })
     and (every statement, start in @checked {
-      start.trace < count and start.is_for(statement, traces)
+      start.trace < count
+        and start.is_for(statement, traces)
+        and start.has_length_in(@routes[start.trace])
+    })
+    and (every index, routes in @routes {
+      are_nearest(@checked, index, traces[index].steps, routes, routes.size)
     })
     and every statement: Text {
       @executed.has(statement) == is_executed(traces[..count], statement)
@@ -38,6 +43,31 @@ pub spec fn Start.is_for(self, statement: Text, traces: [Trace]) -> Bool {
     and is_run_of(traces[@trace].steps[@step], statement)
 }
 
+spec fn Start.has_length_in(self, routes: [Route?]) -> Bool {
+  @step < routes.size and routes[@step] is some(route) and route.length == @length
+}
+
+// Whether this start is nearer to an assertion than another run, or as near and no later.
+spec fn Start.is_as_near(self, trace: Int, step: Int, length: Int) -> Bool {
+  @length < length
+    or (@length == length and (@trace < trace or (@trace == trace and @step <= step)))
+}
+
+// Whether none of a trace's steps before `end` would be a better start than its statement has.
+spec fn are_nearest(
+  starts: Map<Text, Start>,
+  trace: Int,
+  steps: [Step],
+  routes: [Route?],
+  end: Int,
+) -> Bool {
+  routes.size == steps.size and every at, step in steps {
+    if at < end and not step.is_test_code and routes[at] is some(route) {
+      starts.get(step.statement) is some(start) and start.is_as_near(trace, at, route.length)
+    }
+  }
+}
+
 // Adds the trace at `index`, which has to be the next one.
 pub fn Coverage.add(edit self, traces: [Trace], index: Size, take routes: List<Route?>) {
   proved require index < traces.size and @is_of(traces, index)
@@ -47,7 +77,17 @@ pub fn Coverage.add(edit self, traces: [Trace], index: Size, take routes: List<R
   steps = traces[index].steps
   for at, step in steps {
     invariant every statement, start in @checked {
-      start.trace <= index and start.is_for(statement, traces)
+      start.is_for(statement, traces)
+        and if start.trace == index {
+          start.step < at and start.has_length_in(routes)
+        } else {
+          start.trace < index and start.has_length_in(@routes[start.trace])
+        }
+    }
+
+    invariant are_nearest(@checked, index, steps, routes, at)
+    invariant every done, each in @routes {
+      are_nearest(@checked, done, traces[done].steps, each, each.size)
     }
 
     invariant every statement: Text {
@@ -77,6 +117,12 @@ pub fn Coverage.chain(self, traces: [Trace], statement: Str) -> List<Run>? {
   proved require @is_of(traces, traces.size)
   claim (result is not none) == @checked.has(statement)
   claim if result is some(chain) { is_chain(chain, traces, statement) }
+  claim if result is some(chain) {
+    every other: List<Run> {
+      if is_chain(other, traces, statement) { is_as_good(chain, other) }
+    }
+  }
+
   claim terminates
 
   start = try @checked.get(statement)
@@ -87,10 +133,20 @@ pub fn Coverage.chain(self, traces: [Trace], statement: Str) -> List<Run>? {
   while routes[at]?.next is some(next) {
     invariant has_bearing(steps, at) and chain.size > 0 and is_linked(chain, traces)
     invariant chain[chain.size - 1].step == at
+    invariant chain[0].trace == start.trace and chain[0].step == start.step
+    invariant routes[at] is some(route) and chain.size + route.length == start.length + 1
     decreases steps.size - at
 
     at = next
     chain.push(Run { trace: start.trace, step: at, statement: steps[at].statement })
+  }
+
+  prove every other: List<Run> {
+    if is_chain(other, traces, statement) {
+      start.is_as_near(other[0].trace, other[0].step, other.size - 1)
+    }
+  } by {
+    route_is_shortest(@routes[other[0].trace], traces, other, 0)
   }
 
   chain

@@ -93,6 +93,11 @@ pub spec fn is_chain(chain: [Run], traces: [Trace], statement: Text) -> Bool {
   is_run_of(steps[chain[0].step], statement) and steps[chain[chain.size - 1].step].is_assertion
 }
 
+// Whether a chain is shorter than another, or is as short and starts no later.
+pub spec fn is_as_good(chain: [Run], other: [Run]) -> Bool {
+  0 < chain.size <= other.size and (chain.size < other.size or not is_earlier(other[0], chain[0]))
+}
+
 // Whether nothing reached a step but the test's own constants: no statement of the program, and no
 // value from before the trace began.
 pub spec fn is_constant(steps: [Step], at: Int) -> Bool {
