@@ -9,6 +9,7 @@ import ./analysis/dependencies
 import ./analysis/influence
 import ./analysis/meaning {
   branches_point_back, has_no_repeats, is_as_good, is_chain, is_checked, is_executed,
+  is_in_running_order,
 }
 import ./analysis/suggestions as choosing
 import ./analysis/trace as recording
@@ -59,6 +60,11 @@ pub fn analyze(take traces: List<Trace>) -> Report fails BadBranch {
   // Neither list has a statement twice, so their sizes count statements.
   claim if succeeds {
     has_no_repeats(result.checked) and has_no_repeats(result.unchecked)
+  }
+
+  claim if succeeds {
+    is_in_running_order(result.checked, old traces)
+      and is_in_running_order(result.unchecked, old traces)
   }
 
   claim if succeeds {

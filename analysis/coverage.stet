@@ -2,7 +2,8 @@
 
 import ./influence { Route, are_routes_of, route_is_shortest }
 import ./meaning {
-  has_bearing, is_as_good, is_chain, is_checked, is_executed, is_linked, is_run_of, is_step_of,
+  has_bearing, is_as_good, is_chain, is_checked, is_executed, is_in_running_order, is_linked,
+  is_run_of, is_step_of, ran_before, ran_first,
 }
 import ./trace { Run, Step, Trace }
 
@@ -22,6 +23,7 @@ pub data Coverage {
 pub spec fn Coverage.is_of(self, traces: [Trace], count: Int) -> Bool {
   @routes.size == count
     and count <= traces.size
+    and is_in_running_order(@executed.keys(), traces)
     and (every index, routes in @routes { are_routes_of(routes, traces[index].steps) })
     and (every statement, start in @checked {
       start.trace < count
@@ -90,10 +92,9 @@ pub fn Coverage.add(edit self, traces: [Trace], index: Size, take routes: List<R
       are_nearest(@checked, done, traces[done].steps, each, each.size)
     }
 
+    invariant is_in_running_order(@executed.keys(), traces)
     invariant every statement: Text {
-      @executed.has(statement)
-        == ((old @executed).has(statement)
-          or any done in 0..at { is_run_of(steps[done], statement) })
+      @executed.has(statement) == ran_before(traces, statement, index, at)
     }
 
     invariant every statement: Text {
@@ -104,6 +105,10 @@ pub fn Coverage.add(edit self, traces: [Trace], index: Size, take routes: List<R
     }
 
     if step.is_test_code { continue }
+    prove every statement in @executed {
+      @executed.has(step.statement) or ran_first(traces, statement, step.statement)
+    }
+
     @executed.add(step.statement)
     length = routes[at]?.length else continue
     if @checked.get(step.statement) is some(known) and known.length <= length { continue }

@@ -71,6 +71,30 @@ pub spec fn has_no_repeats(statements: [Text]) -> Bool {
   statements.all_distinct(statement => statement)
 }
 
+// Whether a statement ran before this step of this trace, or in an earlier trace.
+pub spec fn ran_before(traces: [Trace], statement: Text, trace: Int, step: Int) -> Bool {
+  any index, each in traces {
+    any at, ran in each.steps {
+      is_run_of(ran, statement) and (index < trace or (index == trace and at < step))
+    }
+  }
+}
+
+// Whether a statement had run before each run of another.
+pub spec fn ran_first(traces: [Trace], statement: Text, other: Text) -> Bool {
+  every index, trace in traces {
+    every at, step in trace.steps {
+      if is_run_of(step, other) { ran_before(traces, statement, index, at) }
+    }
+  }
+}
+
+pub spec fn is_in_running_order(statements: [Text], traces: [Trace]) -> Bool {
+  every at, statement in statements {
+    every before in 0..at { ran_first(traces, statements[before], statement) }
+  }
+}
+
 // Whether a run names a real step, and has that step's statement.
 pub spec fn is_step_of(run: Run, traces: [Trace]) -> Bool {
   run.trace < traces.size
