@@ -29,7 +29,7 @@ pub spec fn is_inputs_of(inputs: Inputs, steps: [Step], at: Int) -> Bool {
 }
 
 // Whether the map has the latest write before `end` of every location that has one.
-spec fn are_last_writers(writers: Map<Text, Size>, steps: [Step], end: Int) -> Bool {
+pub spec fn are_last_writers(writers: Map<Text, Size>, steps: [Step], end: Int) -> Bool {
   (every location, writer in writers { is_latest_write(steps, location, writer, end) })
     and every at, step in steps {
       if at < end {

@@ -157,3 +157,30 @@ pub spec fn is_first_assertion_of(steps: [Step], at: Int, statement: Text) -> Bo
 pub spec fn is_earlier(a: Run, b: Run) -> Bool {
   a.trace < b.trace or (a.trace == b.trace and a.step < b.step)
 }
+
+// Whether a location still holds this step's value when its test ends.
+pub spec fn is_leftover(steps: [Step], location: Text, at: Int) -> Bool {
+  is_latest_write(steps, location, at, steps.size)
+}
+
+pub spec fn leaves_value(steps: [Step], at: Int) -> Bool {
+  0 <= at < steps.size and any location in steps[at].writes { is_leftover(steps, location, at) }
+}
+
+// Whether this is the first of a step's writes that's left over.
+pub spec fn is_first_leftover(steps: [Step], location: Text, at: Int) -> Bool {
+  is_leftover(steps, location, at) and any position, written in steps[at].writes {
+    written == location
+      and every before in 0..position { not is_leftover(steps, steps[at].writes[before], at) }
+  }
+}
+
+// Whether a step is a run of this statement, or depends on one through any number of others.
+pub spec fn is_behind(steps: [Step], statement: Text, at: Int) -> Bool {
+  decreases at
+
+  if not 0 <= at < steps.size { return false }
+  is_run_of(steps[at], statement) or any earlier in 0..at {
+    depends_on(steps, at, earlier) and is_behind(steps, statement, earlier)
+  }
+}
