@@ -1,6 +1,7 @@
 // Chooses the leftover values whose checking would cover the most.
 
-import ./leftovers { Chunk, Leftover, block_size }
+import ./chunks { are_in_blocks, block_size, count_new, cover }
+import ./leftovers { Leftover }
 import ./meaning { branches_point_back }
 import ./trace { Run, Trace }
 
@@ -26,7 +27,13 @@ pub fn choose(traces: [Trace], unchecked: [Text]) -> List<Suggestion> {
 
   numbered = Set.of(unchecked)
   var values = List<Leftover>()
-  for index, trace in traces { values.append(leftovers.find(index, trace.steps, numbered)) }
+  for index, trace in traces {
+    invariant every value in values {
+      are_in_blocks(value.behind, unchecked.size.ceil_div(block_size))
+    }
+
+    values.append(leftovers.find(index, trace.steps, numbered))
+  }
 
   var covered = List.filled(unchecked.size.ceil_div(block_size), u64(0))
   var candidates = Heap<Candidate>(), suggestions = List<Suggestion>()
@@ -51,24 +58,4 @@ pub fn choose(traces: [Trace], unchecked: [Text]) -> List<Suggestion> {
   }
 
   suggestions
-}
-
-fn count_new(chunks: [Chunk], covered: [u64]) -> Int {
-  chunks.sum(chunk => (chunk.bits & ~covered[chunk.block]).count_ones())
-}
-
-// Marks these statements as covered, and returns the numbers of the new ones in order.
-fn cover(edit covered: List<u64>, chunks: [Chunk]) -> List<Int> {
-  var numbers = List<Int>()
-  for chunk in chunks {
-    var bits = chunk.bits & ~covered[chunk.block]
-    covered[chunk.block] |= bits
-    while bits != 0 {
-      numbers.push(chunk.block * block_size + bits.trailing_zeros())
-      bits &= bits - 1
-    }
-  }
-
-  numbers.sort()
-  numbers
 }
