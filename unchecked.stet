@@ -8,8 +8,8 @@ import ./analysis/coverage { Coverage }
 import ./analysis/dependencies
 import ./analysis/influence
 import ./analysis/meaning {
-  branches_point_back, has_no_repeats, is_as_good, is_chain, is_checked, is_executed,
-  is_in_running_order,
+  are_best_in_turn, are_exhaustive, branches_point_back, has_no_repeats, is_as_good, is_chain,
+  is_checked, is_executed, is_in_running_order,
 }
 import ./analysis/suggestions as choosing
 import ./analysis/trace as recording
@@ -35,6 +35,7 @@ pub type Report {
   claim every trace in @traces { branches_point_back(trace.steps) }
   claim @coverage.is_of(@traces, @traces.size)
   claim every statement: Text { @checked.has(statement) == @coverage.checked.has(statement) }
+  claim has_no_repeats(@unchecked)
 
 // Analyzes one test, or a whole suite. A statement is checked if any of the tests checks it.
 pub fn analyze(take traces: List<Trace>) -> Report fails BadBranch {
@@ -107,7 +108,12 @@ pub fn Report.chain(self, statement: Str) -> List<Run>? {
 // Works out which leftover values to assert. The first covers the most unchecked statements, each
 // later one covers the most of those that remain, and together they cover all that leftovers can.
 // A tie goes to the earlier test, and then to the value that was written later.
-pub fn Report.suggestions(self) -> List<Suggestion> { choosing.choose(@traces, @unchecked) }
+pub fn Report.suggestions(self) -> List<Suggestion> {
+  claim are_best_in_turn(result, @traces, @unchecked)
+  claim are_exhaustive(result, @traces, @unchecked)
+
+  choosing.choose(@traces, @unchecked)
+}
 
 // Describes the unchecked statements, the constant assertions and the suggestions, for a person to
 // read. Chains can be as long as their traces, so they're left to `chain`.

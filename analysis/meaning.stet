@@ -1,6 +1,7 @@
 // The words of SPEC.md, as definitions for claims. Nothing here is built, and nothing here calls
 // the code that it judges.
 
+import ./suggestions { Suggestion }
 import ./trace { Run, Step, Trace }
 
 pub spec fn branches_point_back(steps: [Step]) -> Bool {
@@ -182,5 +183,70 @@ pub spec fn is_behind(steps: [Step], statement: Text, at: Int) -> Bool {
   if not 0 <= at < steps.size { return false }
   is_run_of(steps[at], statement) or any earlier in 0..at {
     depends_on(steps, at, earlier) and is_behind(steps, statement, earlier)
+  }
+}
+
+pub spec fn is_promised(suggestions: [Suggestion], statement: Text) -> Bool {
+  any suggestion in suggestions { suggestion.covers.has(statement) }
+}
+
+// The unchecked statements behind a step that none of the earlier suggestions covers.
+pub spec fn would_cover(
+  steps: [Step],
+  at: Int,
+  unchecked: [Text],
+  earlier: [Suggestion],
+) -> [Text] {
+  unchecked.filter(
+    statement => is_behind(steps, statement, at) and not is_promised(earlier, statement)
+  )
+}
+
+// Whether a suggestion covers more than this step's value would, or as much and wins the tie.
+pub spec fn outranks(suggestion: Suggestion, trace: Int, step: Int, count: Int) -> Bool {
+  run = suggestion.written_by
+  suggestion.covers.size > count
+    or (suggestion.covers.size == count
+      and (run.trace < trace or (run.trace == trace and run.step >= step)))
+}
+
+// Whether a suggestion names a leftover, lists just what that adds to the earlier ones, and adds
+// at least as much as any leftover of any test would.
+pub spec fn is_best(
+  suggestion: Suggestion,
+  traces: [Trace],
+  unchecked: [Text],
+  earlier: [Suggestion],
+) -> Bool {
+  run = suggestion.written_by
+  is_step_of(run, traces)
+    and is_first_leftover(traces[run.trace].steps, suggestion.location, run.step)
+    and suggestion.covers == would_cover(traces[run.trace].steps, run.step, unchecked, earlier)
+    and suggestion.covers.size > 0
+    and every index, trace in traces {
+      every at in 0..trace.steps.size {
+        if leaves_value(trace.steps, at) {
+          outranks(suggestion, index, at, would_cover(trace.steps, at, unchecked, earlier).size)
+        }
+      }
+    }
+}
+
+pub spec fn are_best_in_turn(
+  suggestions: [Suggestion],
+  traces: [Trace],
+  unchecked: [Text],
+) -> Bool {
+  every at, suggestion in suggestions { is_best(suggestion, traces, unchecked, suggestions[..at]) }
+}
+
+// Whether no leftover would cover anything that these suggestions don't.
+pub spec fn are_exhaustive(suggestions: [Suggestion], traces: [Trace], unchecked: [Text]) -> Bool {
+  every trace in traces {
+    every at in 0..trace.steps.size {
+      if leaves_value(trace.steps, at) {
+        would_cover(trace.steps, at, unchecked, suggestions).size == 0
+      }
+    }
   }
 }

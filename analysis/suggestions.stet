@@ -1,9 +1,14 @@
 // Chooses the leftover values whose checking would cover the most.
 
-import ./chunks { are_in_blocks, block_size, count_new, cover }
-import ./leftovers { Leftover }
-import ./meaning { branches_point_back }
-import ./trace { Run, Trace }
+part proofs/suggestions
+
+import ./chunks { are_in_blocks, block_size, count_new, cover, is_covered, is_new, new_numbers }
+import ./leftovers { Leftover, chunks_have_what_is_behind, is_described, stands_for }
+import ./meaning {
+  are_best_in_turn, are_exhaustive, branches_point_back, has_no_repeats, is_behind, is_best,
+  is_first_leftover, is_promised, is_step_of, leaves_value, outranks, would_cover,
+}
+import ./trace { Run, Step, Trace }
 
 // Says to assert `location` at the end of the test that `written_by` is in.
 pub data Suggestion {
@@ -24,38 +29,97 @@ fn is_better(a: Candidate, b: Candidate) -> Bool {
 
 pub fn choose(traces: [Trace], unchecked: [Text]) -> List<Suggestion> {
   proved require every trace in traces { branches_point_back(trace.steps) }
+  proved require has_no_repeats(unchecked)
+  claim are_best_in_turn(result, traces, unchecked) and are_exhaustive(result, traces, unchecked)
 
-  numbered = Set.of(unchecked)
-  var values = List<Leftover>()
-  for index, trace in traces {
-    invariant every value in values {
-      are_in_blocks(value.behind, unchecked.size.ceil_div(block_size))
-    }
-
-    values.append(leftovers.find(index, trace.steps, numbered))
-  }
-
+  values = all_leftovers(traces, unchecked)
   var covered = List.filled(unchecked.size.ceil_div(block_size), u64(0))
   var candidates = Heap<Candidate>(), suggestions = List<Suggestion>()
+  proof zero_has_no_bits()
   for index, value in values {
+    invariant is_heap(candidates.items(), is_better)
+    invariant are_candidates(candidates.items(), values[..index], traces, unchecked, suggestions)
+
+    proof new_numbers_are_gain(value, traces, unchecked, covered, suggestions)
+    proof first_gain_is_positive(value, traces, unchecked)
     candidates.push(Candidate { index, gain: count_new(value.behind, covered) }, is_better)
   }
 
   // A gain can only fall, so the best candidate is the true best if its own count is up to date.
   while candidates.pop(is_better) is some(best) {
+    invariant is_heap(candidates.items(), is_better)
+    invariant are_candidates(candidates.items(), values, traces, unchecked, suggestions)
+    invariant has_promised(covered, unchecked, suggestions)
+    invariant are_best_in_turn(suggestions, traces, unchecked)
+    decreases candidates.items().sum(candidate => candidate.gain)
+
+    // The pop took out just one candidate.
+    spec rest = candidates.items()
+    prove are_candidates(rest + [best], values, traces, unchecked, suggestions)
+
     value = values[best.index]
+    proof new_numbers_are_gain(value, traces, unchecked, covered, suggestions)
     gain = count_new(value.behind, covered)
     if gain == best.gain {
-      statement = traces[value.trace].steps[value.step].statement
-      suggestions.push(Suggestion {
-        location: value.location,
-        written_by: Run { trace: value.trace, step: value.step, statement },
-        covers: cover(edit covered, value.behind).map(number => unchecked[number]),
-      })
+      suggestion = suggest(value, traces, unchecked, edit covered, proof_only(suggestions))
+      proof best_candidate_is_best(suggestion, best, rest, values, traces, unchecked, suggestions)
+      proof gains_fall(values, best.index, traces, unchecked, suggestions, suggestion)
+      suggestions.push(suggestion)
     } else if gain > 0 {
       candidates.push(Candidate { ..best, gain }, is_better)
+      proof recount_is_kept(
+        candidates.items(),
+        rest,
+        best,
+        Candidate { ..best, gain },
+        values,
+        traces,
+        unchecked,
+        suggestions,
+      )
     }
   }
 
+  proof no_gain_is_exhaustive(values, traces, unchecked, suggestions)
   suggestions
+}
+
+// Lists the leftovers that are worth asserting, in the order that breaks ties.
+fn all_leftovers(traces: [Trace], unchecked: [Text]) -> List<Leftover> {
+  proved require every trace in traces { branches_point_back(trace.steps) }
+  proved require has_no_repeats(unchecked)
+  claim are_values_of(result, traces, unchecked, traces.size)
+
+  numbered = Set.of(unchecked)
+  prove numbered.keys() == unchecked
+  var values = List<Leftover>()
+  for index, trace in traces {
+    invariant are_values_of(values, traces, unchecked, index)
+
+    values.append(leftovers.find(index, trace.steps, numbered))
+  }
+
+  values
+}
+
+// Suggests a value, and marks all that's behind it as covered.
+fn suggest(
+  value: Leftover,
+  traces: [Trace],
+  unchecked: [Text],
+  edit covered: List<u64>,
+  earlier: ProofOnly<List<Suggestion>>,
+) -> Suggestion {
+  proved require is_value_of(value, traces, unchecked) and has_promised(covered, unchecked, earlier)
+  claim is_suggestion_of(result, value, traces, unchecked, earlier)
+  claim has_promised(covered, unchecked, earlier + [result])
+
+  proof new_numbers_are_gain(value, traces, unchecked, covered, earlier)
+  proof chunks_have_what_is_behind(value, traces[value.trace].steps, unchecked, covered.size)
+  statement = traces[value.trace].steps[value.step].statement
+  Suggestion {
+    location: value.location,
+    written_by: Run { trace: value.trace, step: value.step, statement },
+    covers: cover(edit covered, value.behind).map(number => unchecked[number]),
+  }
 }
