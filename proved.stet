@@ -1,10 +1,15 @@
-// Proves that adding an assertion never shrinks the set of checked statements. The package's users
-// can't import this file.
+// The rules that compare two analyses: adding an assertion never shrinks the set of checked
+// statements, and asserting a suggestion does what it promised. The package's users can't import
+// this file.
+
+part proofs/asserting
 
 import ./analysis/meaning {
-  checks, depends_on, has_bearing, is_checked, is_latest_write, is_run_of,
+  are_best_in_turn, branches_point_back, checks, depends_on, has_bearing, is_behind, is_best,
+  is_checked, is_executed, is_latest_write, is_leftover, is_promised, is_run_of, leaves_value,
+  would_cover,
 }
-import ./unchecked { Step, Trace, analyze }
+import ./unchecked { Step, Suggestion, Trace, analyze }
 
 // Where a step ends up when another is inserted at `gap`.
 spec fn moved(at: Int, gap: Int) -> Int {
@@ -99,4 +104,118 @@ proof fn dependency_is_kept(before: [Step], after: [Step], gap: Int, later: Int,
       }
     }
   }
+}
+
+// Whether a test has only gained assertions at its end, which do nothing but read.
+pub spec fn has_final_assertions(before: [Step], after: [Step]) -> Bool {
+  before.size <= after.size and every at, step in after {
+    if at < before.size {
+      step == before[at]
+    } else {
+      step.is_assertion and step.is_test_code and step.branch is none and step.writes.size == 0
+    }
+  }
+}
+
+pub spec fn all_have_final_assertions(before: [Trace], after: [Trace]) -> Bool {
+  before.size == after.size
+    and every index, trace in before { has_final_assertions(trace.steps, after[index].steps) }
+}
+
+// Whether one of the assertions that a test has gained reads this location.
+pub spec fn asserts(before: [Step], after: [Step], location: Text) -> Bool {
+  any at in before.size..after.size { after[at].reads.has(location) }
+}
+
+pub spec fn is_suggested(suggestions: [Suggestion], trace: Int, location: Text) -> Bool {
+  any each in suggestions { each.written_by.trace == trace and each.location == location }
+}
+
+// Whether the tests have gained assertions of these suggestions, and of nothing else.
+pub spec fn follows(before: [Trace], after: [Trace], suggestions: [Suggestion]) -> Bool {
+  all_have_final_assertions(before, after) and every index, trace in before {
+    every location: Text {
+      asserts(trace.steps, after[index].steps, location)
+        == is_suggested(suggestions, index, location)
+    }
+  }
+}
+
+// Whether the tests have gained assertions of nothing but these suggestions and one more location.
+pub spec fn tries_another(
+  before: [Trace],
+  after: [Trace],
+  suggestions: [Suggestion],
+  test_index: Int,
+  other: Text,
+) -> Bool {
+  all_have_final_assertions(before, after) and every index, trace in before {
+    every location: Text {
+      if asserts(trace.steps, after[index].steps, location) {
+        is_suggested(suggestions, index, location) or (index == test_index and location == other)
+      }
+    }
+  }
+}
+
+// If I assert the first few suggestions and analyze again, I gain just what they promised.
+pub proof fn suggestions_keep_their_promises(before: List<Trace>, after: List<Trace>, count: Size) {
+  claim if analyze(before) returns first
+      and first.suggestions() returns all
+      and analyze(after) returns second {
+    if count <= all.size and follows(before, after, all[..count]) {
+      every statement: Text {
+        second.checked.has(statement)
+          == (first.checked.has(statement) or is_promised(all[..count], statement))
+      }
+    }
+  }
+
+  if analyze(before) returns first and first.suggestions() returns all {
+    if count <= all.size and follows(before, after, all[..count]) {
+      following_checks_what_was_promised(before, after, first.unchecked, all[..count])
+    }
+  }
+}
+
+// If I assert any other location in place of the next suggestion, I gain no more than that
+// promised. If there's no next one, I gain nothing.
+pub proof fn no_other_value_covers_more(
+  before: List<Trace>,
+  after: List<Trace>,
+  count: Size,
+  test_index: Size,
+  other: Text,
+) {
+  claim if analyze(before) returns first
+      and first.suggestions() returns all
+      and analyze(after) returns second {
+    if count <= all.size and tries_another(before, after, all[..count], test_index, other) {
+      gained(first.unchecked, second.checked, all[..count])
+        <= if count < all.size { all[count].covers.size } else { 0 }
+    }
+  }
+
+  if analyze(before) returns first
+      and first.suggestions() returns all
+      and analyze(after) returns second {
+    if count <= all.size and tries_another(before, after, all[..count], test_index, other) {
+      another_gains_what_it_would_cover(
+        before,
+        after,
+        first.unchecked,
+        second.checked,
+        all[..count],
+        test_index,
+        other,
+      )
+    }
+  }
+}
+
+// Counts the statements that have become checked, apart from those that these suggestions promised.
+pub spec fn gained(was_unchecked: [Text], checked: [Text], suggestions: [Suggestion]) -> Int {
+  was_unchecked.count(
+    statement => checked.has(statement) and not is_promised(suggestions, statement)
+  )
 }

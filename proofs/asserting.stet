@@ -1,0 +1,272 @@
+// Why an assertion at the end of a test checks just the statements that are behind what it reads.
+
+part of proved
+
+proof fn old_dependencies_stay(before: [Step], after: [Step]) {
+  require has_final_assertions(before, after)
+  claim every later in 0..before.size {
+    every at in 0..later {
+      depends_on(after, later, at) == depends_on(before, later, at)
+    }
+  }
+}
+
+spec fn is_asserted(before: [Step], after: [Step], at: Int) -> Bool {
+  0 <= at < before.size and any location in before[at].writes {
+    is_leftover(before, location, at) and asserts(before, after, location)
+  }
+}
+
+proof fn new_dependencies_are_leftovers(before: [Step], after: [Step], at: Int) {
+  require has_final_assertions(before, after) and 0 <= at < before.size
+  claim is_asserted(before, after, at)
+    == any later in before.size..after.size { depends_on(after, later, at) }
+
+  prove every later in before.size..after.size {
+    every location: Text {
+      is_latest_write(after, location, at, later) == is_leftover(before, location, at)
+    }
+  }
+}
+
+spec fn is_behind_asserted(before: [Step], after: [Step], statement: Text) -> Bool {
+  any at in 0..before.size {
+    is_asserted(before, after, at) and is_behind(before, statement, at)
+  }
+}
+
+proof fn what_is_behind_a_bearing_is_checked(
+  before: [Step],
+  after: [Step],
+  statement: Text,
+  at: Int,
+) {
+  require has_final_assertions(before, after)
+  require is_behind(before, statement, at) and has_bearing(after, at)
+  claim checks(after, statement)
+  decreases at
+
+  old_dependencies_stay(before, after)
+  prove every earlier in 0..at {
+    if depends_on(before, at, earlier) and is_behind(before, statement, earlier) {
+      checks(after, statement)
+    }
+  } by {
+    what_is_behind_a_bearing_is_checked(before, after, statement, earlier)
+  }
+}
+
+proof fn new_bearing_is_on_a_leftover(before: [Step], after: [Step], statement: Text, at: Int) {
+  require has_final_assertions(before, after)
+  require is_behind(before, statement, at) and has_bearing(after, at)
+  claim has_bearing(before, at) or is_behind_asserted(before, after, statement)
+  decreases before.size - at
+
+  old_dependencies_stay(before, after)
+  new_dependencies_are_leftovers(before, after, at)
+  prove every later in at + 1..before.size {
+    if depends_on(after, later, at) and has_bearing(after, later) {
+      has_bearing(before, at) or is_behind_asserted(before, after, statement)
+    }
+  } by {
+    new_bearing_is_on_a_leftover(before, after, statement, later)
+  }
+}
+
+proof fn final_assertions_check_what_is_behind(before: [Step], after: [Step], statement: Text) {
+  require has_final_assertions(before, after) and branches_point_back(before)
+  claim checks(after, statement)
+    == (checks(before, statement) or is_behind_asserted(before, after, statement))
+
+  checks_are_kept(before, after, before.size)
+  prove every at in 0..before.size {
+    if is_asserted(before, after, at) and is_behind(before, statement, at) {
+      checks(after, statement)
+    }
+  } by {
+    new_dependencies_are_leftovers(before, after, at)
+    what_is_behind_a_bearing_is_checked(before, after, statement, at)
+  }
+
+  prove every at, step in before {
+    if is_run_of(step, statement) and has_bearing(after, at) {
+      checks(before, statement) or is_behind_asserted(before, after, statement)
+    }
+  } by {
+    new_bearing_is_on_a_leftover(before, after, statement, at)
+  }
+}
+
+proof fn suite_checks_what_is_behind(before: [Trace], after: [Trace], statement: Text) {
+  require every trace in before { branches_point_back(trace.steps) }
+  require all_have_final_assertions(before, after)
+  claim is_checked(after, statement)
+    == (is_checked(before, statement) or any index, trace in before {
+      is_behind_asserted(trace.steps, after[index].steps, statement)
+    })
+
+  prove every index, trace in before {
+    checks(after[index].steps, statement)
+      == (checks(trace.steps, statement)
+        or is_behind_asserted(trace.steps, after[index].steps, statement))
+  } by {
+    final_assertions_check_what_is_behind(trace.steps, after[index].steps, statement)
+  }
+}
+
+proof fn what_is_behind_ran(steps: [Step], statement: Text, at: Int) {
+  require is_behind(steps, statement, at)
+  claim any step in steps { is_run_of(step, statement) }
+  decreases at
+
+  prove every earlier in 0..at {
+    if is_behind(steps, statement, earlier) {
+      any step in steps { is_run_of(step, statement) }
+    }
+  } by {
+    what_is_behind_ran(steps, statement, earlier)
+  }
+}
+
+spec fn is_behind_suggestion(traces: [Trace], suggestion: Suggestion, statement: Text) -> Bool {
+  run = suggestion.written_by
+  run.trace < traces.size and is_behind(traces[run.trace].steps, statement, run.step)
+}
+
+// What's behind a suggestion is promised by it, or else by an earlier one.
+proof fn promises_are_what_is_behind(
+  traces: [Trace],
+  unchecked: [Text],
+  suggestions: [Suggestion],
+  statement: Text,
+) {
+  require are_best_in_turn(suggestions, traces, unchecked)
+  claim is_promised(suggestions, statement)
+    == (unchecked.has(statement)
+      and any each in suggestions { is_behind_suggestion(traces, each, statement) })
+
+  prove every at, each in suggestions {
+    each.covers.has(statement)
+      == (unchecked.has(statement)
+        and is_behind_suggestion(traces, each, statement)
+        and not is_promised(suggestions[..at], statement))
+  }
+}
+
+proof fn following_checks_what_was_promised(
+  before: [Trace],
+  after: [Trace],
+  unchecked: [Text],
+  suggestions: [Suggestion],
+) {
+  require every trace in before { branches_point_back(trace.steps) }
+  require follows(before, after, suggestions) and are_best_in_turn(suggestions, before, unchecked)
+  require every statement: Text {
+    if is_executed(before, statement) { is_checked(before, statement) or unchecked.has(statement) }
+  }
+
+  claim every statement: Text {
+    is_checked(after, statement)
+      == (is_checked(before, statement) or is_promised(suggestions, statement))
+  }
+
+  prove every each in suggestions {
+    each.written_by.trace < before.size
+      and is_asserted(
+        before[each.written_by.trace].steps,
+        after[each.written_by.trace].steps,
+        each.written_by.step,
+      )
+  }
+
+  prove every index, trace in before {
+    every at in 0..trace.steps.size {
+      if is_asserted(trace.steps, after[index].steps, at) {
+        any each in suggestions {
+          each.written_by.trace == index and each.written_by.step == at
+        }
+      }
+    }
+  }
+
+  prove every statement: Text {
+    is_checked(after, statement)
+      == (is_checked(before, statement) or is_promised(suggestions, statement))
+  } by {
+    suite_checks_what_is_behind(before, after, statement)
+    promises_are_what_is_behind(before, unchecked, suggestions, statement)
+    prove every each in suggestions {
+      if is_behind_suggestion(before, each, statement) { is_executed(before, statement) }
+    } by {
+      what_is_behind_ran(before[each.written_by.trace].steps, statement, each.written_by.step)
+    }
+  }
+}
+
+proof fn another_gains_what_it_would_cover(
+  before: [Trace],
+  after: [Trace],
+  unchecked: [Text],
+  checked: [Text],
+  suggestions: [Suggestion],
+  test_index: Int,
+  other: Text,
+) {
+  require every trace in before { branches_point_back(trace.steps) }
+  require tries_another(before, after, suggestions, test_index, other)
+  require are_best_in_turn(suggestions, before, unchecked)
+  require every statement in unchecked {
+    not is_checked(before, statement) and checked.has(statement) == is_checked(after, statement)
+  }
+
+  spec count = gained(unchecked, checked, suggestions)
+  claim count == 0
+    or (0 <= test_index < before.size and any at in 0..before[test_index].steps.size {
+      leaves_value(before[test_index].steps, at)
+        and count <= would_cover(before[test_index].steps, at, unchecked, suggestions).size
+    })
+
+  prove every index, trace in before {
+    every at in 0..trace.steps.size {
+      if is_asserted(trace.steps, after[index].steps, at) {
+        (index == test_index and is_leftover(trace.steps, other, at)) or any each in suggestions {
+          each.written_by.trace == index and each.written_by.step == at
+        }
+      }
+    }
+  }
+
+  prove every statement in unchecked {
+    if checked.has(statement) and not is_promised(suggestions, statement) {
+      0 <= test_index < before.size and any at in 0..before[test_index].steps.size {
+        is_leftover(before[test_index].steps, other, at)
+          and is_behind(before[test_index].steps, statement, at)
+      }
+    }
+  } by {
+    suite_checks_what_is_behind(before, after, statement)
+    promises_are_what_is_behind(before, unchecked, suggestions, statement)
+  }
+
+  if 0 <= test_index < before.size {
+    steps = before[test_index].steps
+    if range_list(0, steps.size).first_where(at => is_leftover(steps, other, at)) is some(writer) {
+      prove every at in 0..steps.size {
+        if is_leftover(steps, other, at) { at == writer }
+      }
+
+      prove every statement in unchecked {
+        if checked.has(statement) and not is_promised(suggestions, statement) {
+          is_behind(steps, statement, writer)
+        }
+      }
+
+      prove leaves_value(steps, writer)
+      prove count <= would_cover(steps, writer, unchecked, suggestions).size
+    } else {
+      prove every at in 0..steps.size {
+        not is_leftover(steps, other, range_list(0, steps.size)[at])
+      }
+    }
+  }
+}
