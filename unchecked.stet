@@ -3,6 +3,9 @@
 
 pub module
 
+must not panic
+must terminate
+
 import ./analysis/constants { are_constant_assertions }
 import ./analysis/coverage { Coverage }
 import ./analysis/dependencies
@@ -36,9 +39,12 @@ pub type Report {
   claim @coverage.is_of(@traces, @traces.size)
   claim every statement: Text { @checked.has(statement) == @coverage.checked.has(statement) }
   claim has_no_repeats(@unchecked)
+  claim are_constant_assertions(@constant_assertions, @traces, @traces.size)
 
 // Analyzes one test, or a whole suite. A statement is checked if any of the tests checks it.
 pub fn analyze(take traces: List<Trace>) -> Report fails BadBranch {
+  claim never panics
+  claim terminates
   claim succeeds == every trace in old traces { branches_point_back(trace.steps) }
   claim if succeeds { result.traces == old traces }
   claim if succeeds {
@@ -92,6 +98,8 @@ pub fn analyze(take traces: List<Trace>) -> Report fails BadBranch {
 // Returns a shortest chain of steps from a run of this statement to an assertion, in which each
 // step read a value from the one before, or was governed by it. Returns none if it wasn't checked.
 pub fn Report.chain(self, statement: Str) -> List<Run>? {
+  claim never panics
+  claim terminates
   claim (result is not none) == @checked.has(statement)
   claim if result is some(chain) { is_chain(chain, @traces, statement) }
 
@@ -109,6 +117,8 @@ pub fn Report.chain(self, statement: Str) -> List<Run>? {
 // later one covers the most of those that remain, and together they cover all that leftovers can.
 // A tie goes to the earlier test, and then to the value that was written later.
 pub fn Report.suggestions(self) -> List<Suggestion> {
+  claim never panics
+  claim terminates
   claim are_best_in_turn(result, @traces, @unchecked)
   claim are_exhaustive(result, @traces, @unchecked)
 
@@ -118,6 +128,9 @@ pub fn Report.suggestions(self) -> List<Suggestion> {
 // Describes the unchecked statements, the constant assertions and the suggestions, for a person to
 // read. Chains can be as long as their traces, so they're left to `chain`.
 pub fn Report.summary(self) -> Text {
+  claim never panics
+  claim terminates
+
   executed = @checked.size + @unchecked.size
   var out =
     "Checked {@checked.size} of the {executed.with_noun("statement", "statements")} that ran."

@@ -128,21 +128,18 @@ pub fn Coverage.chain(self, traces: [Trace], statement: Str) -> List<Run>? {
     }
   }
 
-  claim terminates
-
   start = try @checked.get(statement)
   steps = traces[start.trace].steps
   routes = @routes[start.trace]
   var at = start.step
   var chain: List<Run> = [Run { trace: start.trace, step: at, statement }]
-  while routes[at]?.next is some(next) {
+  for links in 0..start.length {
     invariant has_bearing(steps, at) and chain.size > 0 and is_linked(chain, traces)
     invariant chain[chain.size - 1].step == at
     invariant chain[0].trace == start.trace and chain[0].step == start.step
-    invariant routes[at] is some(route) and chain.size + route.length == start.length + 1
-    decreases steps.size - at
+    invariant chain.size == links + 1 and routes[at]?.length == start.length - links
 
-    at = next
+    at = routes[at]?.next else never
     chain.push(Run { trace: start.trace, step: at, statement: steps[at].statement })
   }
 

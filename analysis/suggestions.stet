@@ -35,23 +35,34 @@ pub fn choose(traces: [Trace], unchecked: [Text]) -> List<Suggestion> {
   values = all_leftovers(traces, unchecked)
   var covered = List.filled(unchecked.size.ceil_div(block_size), u64(0))
   var candidates = Heap<Candidate>(), suggestions = List<Suggestion>()
+
+  // Each pass below takes at least 1 from the candidates' total gain, so the passes never run out
+  // before the candidates do. Counting them lets a caller's build see that the loop ends.
+  var passes_left: i128 = 0
   proof zero_has_no_bits()
   for index, value in values {
     invariant is_heap(candidates.items(), is_better)
+    invariant passes_left == total_gain(candidates.items())
+      and 0 <= passes_left <= index * Int.max_value()
     invariant are_candidates(candidates.items(), values[..index], traces, unchecked, suggestions)
 
     proof new_numbers_are_gain(value, traces, unchecked, covered, suggestions)
     proof first_gain_is_positive(value, traces, unchecked)
-    candidates.push(Candidate { index, gain: count_new(value.behind, covered) }, is_better)
+    gain = count_new(value.behind, covered)
+    candidates.push(Candidate { index, gain }, is_better)
+    passes_left += gain
   }
 
   // A gain can only fall, so the best candidate is the true best if its own count is up to date.
-  while candidates.pop(is_better) is some(best) {
+  while passes_left > 0 and candidates.pop(is_better) is some(best) {
     invariant is_heap(candidates.items(), is_better)
     invariant are_candidates(candidates.items(), values, traces, unchecked, suggestions)
     invariant has_promised(covered, unchecked, suggestions)
     invariant are_best_in_turn(suggestions, traces, unchecked)
-    decreases candidates.items().sum(candidate => candidate.gain)
+    invariant passes_left >= total_gain(candidates.items())
+    decreases passes_left
+
+    passes_left -= 1
 
     // The pop took out just one candidate.
     spec rest = candidates.items()
@@ -80,6 +91,7 @@ pub fn choose(traces: [Trace], unchecked: [Text]) -> List<Suggestion> {
     }
   }
 
+  proof no_total_is_no_candidates(candidates.items())
   proof no_gain_is_exhaustive(values, traces, unchecked, suggestions)
   suggestions
 }

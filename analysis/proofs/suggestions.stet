@@ -64,6 +64,13 @@ spec fn are_candidates(
     }
 }
 
+spec fn total_gain(candidates: [Candidate]) -> Int { candidates.sum(each => each.gain) }
+
+proof fn no_total_is_no_candidates(candidates: [Candidate]) {
+  require every each in candidates { each.gain > 0 }
+  claim total_gain(candidates) >= candidates.size
+}
+
 // Whether just the statements that these suggestions cover are marked.
 spec fn has_promised(covered: [u64], unchecked: [Text], suggestions: [Suggestion]) -> Bool {
   unchecked.size <= covered.size * block_size and every number, statement in unchecked {
