@@ -9,6 +9,7 @@ import ./analysis/meaning {
   is_checked, is_executed, is_latest_write, is_leftover, is_promised, is_run_of, leaves_value,
   would_cover,
 }
+import ./analysis/proofs/counting { count_is_at_most }
 import ./unchecked { Step, Suggestion, Trace, analyze }
 
 // Where a step ends up when another is inserted at `gap`.

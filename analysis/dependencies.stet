@@ -66,6 +66,21 @@ fn inputs_of(steps: [Step], at: Size, last_writers: Map<Text, Size>) -> Inputs {
   step = steps[at]
   var sources = step.reads.filter_map(location => last_writers.get(location))
   is_from_outside = sources.size < step.reads.size
+
+  // The map has a location just if it was written, and then has its latest write.
+  prove every location in step.reads {
+    last_writers.has(location) == is_written_before(steps, location, at)
+  }
+
+  prove is_from_outside == any location in step.reads { not last_writers.has(location) }
+  prove every source in 0..steps.size {
+    every location in step.reads {
+      if is_latest_write(steps, location, source, at) {
+        last_writers.get(location) == source and sources.has(source)
+      }
+    }
+  }
+
   if step.branch is some(branch) { sources.push(branch) }
   Inputs { sources, is_from_outside }
 }

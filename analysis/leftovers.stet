@@ -51,6 +51,18 @@ pub fn find(trace: Size, steps: [Step], unchecked: Set<Text>) -> List<Leftover> 
     prove has_bit(each.behind[0].bits, each.behind[0].bits.trailing_zeros())
   }
 
+  prove every each in leftovers {
+    every at in 0..steps.size {
+      every statement in unchecked.keys() {
+        if stands_for(steps, each.step, at) and is_behind(steps, statement, at) {
+          each.behind.size > 0
+        }
+      }
+    }
+  } by {
+    stand_in_has_statement(steps, each.step, at, statement)
+  }
+
   leftovers.retain(leftover => not leftover.behind.is_empty())
   leftovers
 }
@@ -94,10 +106,13 @@ pub spec fn are_leftovers_of(leftovers: [Leftover], trace: Int, steps: [Step]) -
   }
 }
 
-// Whether one step is no earlier than another, and has all that's behind that one behind it too.
+// Whether one step is another, or depends on it through any number of others.
 pub spec fn stands_for(steps: [Step], later: Int, at: Int) -> Bool {
-  at <= later and every statement: Text {
-    if is_behind(steps, statement, at) { is_behind(steps, statement, later) }
+  claim if result { at <= later }
+  decreases later - at
+
+  at == later or any next in at + 1..later + 1 {
+    depends_on(steps, next, at) and stands_for(steps, later, next)
   }
 }
 
@@ -152,7 +167,6 @@ fn last_values(
     }
 
     prove is_stood_for(leftovers, steps, at)
-    prove every source in found.inputs[at].sources { stands_for(steps, at, source) }
     prove every source in found.inputs[at].sources { is_stood_for(leftovers, steps, source) }
     want(edit is_wanted, found.inputs[at].sources)
   }

@@ -3,11 +3,14 @@
 part proofs/suggestions
 
 import ./chunks { are_in_blocks, block_size, count_new, cover, is_covered, is_new, new_numbers }
-import ./leftovers { Leftover, chunks_have_what_is_behind, is_described, stands_for }
+import ./leftovers {
+  Leftover, chunks_have_what_is_behind, is_described, stand_in_has_statement, stands_for,
+}
 import ./meaning {
   are_best_in_turn, are_exhaustive, branches_point_back, has_no_repeats, is_behind, is_best,
   is_first_leftover, is_promised, is_step_of, leaves_value, outranks, would_cover,
 }
+import ./proofs/counting { count_is_at_most }
 import ./trace { Run, Step, Trace }
 
 // Says to assert `location` at the end of the test that `written_by` is in.

@@ -262,6 +262,14 @@ proof fn another_gains_what_it_would_cover(
       }
 
       prove leaves_value(steps, writer)
+
+      // Without this lemma, the search is slow.
+      count_is_at_most(
+        unchecked,
+        statement => checked.has(statement) and not is_promised(suggestions, statement),
+        statement => is_behind(steps, statement, writer)
+          and not is_promised(suggestions, statement),
+      )
       prove count <= would_cover(steps, writer, unchecked, suggestions).size
     } else {
       prove every at in 0..steps.size {

@@ -7,6 +7,20 @@ proof fn single_bit(position: Int) {
   claim every bit in 0..64 { has_bit(u64(1) << position, bit) == (bit == position) }
 }
 
+pub proof fn stand_in_has_statement(steps: [Step], later: Int, at: Int, statement: Text) {
+  require stands_for(steps, later, at) and is_behind(steps, statement, at)
+  claim is_behind(steps, statement, later)
+  decreases later - at
+
+  prove every next in at + 1..later + 1 {
+    if depends_on(steps, next, at) and stands_for(steps, later, next) {
+      is_behind(steps, statement, later)
+    }
+  } by {
+    stand_in_has_statement(steps, later, next, statement)
+  }
+}
+
 proof fn what_is_behind_is_wanted(steps: [Step], is_wanted: [Bool], at: Int) {
   require is_closed(is_wanted, steps, 0) and 0 <= at < steps.size and is_wanted[at]
   claim every statement: Text {
@@ -53,6 +67,26 @@ proof fn word_is_right(
     if depends_on(steps, at, earlier) { is_word_of(words[earlier], steps, names, block, earlier) }
   } by {
     word_is_right(words, steps, inputs, is_wanted, names, block, seeds, edges, earlier)
+  }
+
+  // The edges into this step are just its dependencies.
+  prove every edge in edges {
+    if edge.target == at { depends_on(steps, at, edge.source) }
+  }
+
+  prove every earlier in 0..at {
+    if depends_on(steps, at, earlier) {
+      any edge in edges { edge.target == at and edge.source == earlier }
+    }
+  }
+
+  // So the bits that they bring are those of the statements behind its sources.
+  prove every bit in 0..block_size {
+    (any edge in edges { edge.target == at and has_bit(words[edge.source], bit) })
+      == any earlier in 0..at {
+        depends_on(steps, at, earlier)
+          and is_number_behind(steps, names, block * block_size + bit, earlier)
+      }
   }
 }
 

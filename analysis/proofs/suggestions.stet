@@ -187,6 +187,30 @@ proof fn recount_is_kept(
   permutation_has_same_items(candidates, rest + [fresh])
 }
 
+proof fn stand_in_covers_as_much(
+  steps: [Step],
+  later: Int,
+  at: Int,
+  unchecked: [Text],
+  earlier: [Suggestion],
+) {
+  require stands_for(steps, later, at)
+  claim would_cover(steps, at, unchecked, earlier).size
+    <= would_cover(steps, later, unchecked, earlier).size
+
+  prove every statement in unchecked {
+    if is_behind(steps, statement, at) { is_behind(steps, statement, later) }
+  } by {
+    stand_in_has_statement(steps, later, at, statement)
+  }
+
+  count_is_at_most(
+    unchecked,
+    statement => is_behind(steps, statement, at) and not is_promised(earlier, statement),
+    statement => is_behind(steps, statement, later) and not is_promised(earlier, statement),
+  )
+}
+
 // Any leftover that would cover something has a listed value that would cover as much.
 proof fn value_stands_in(
   values: [Leftover],
@@ -210,6 +234,9 @@ proof fn value_stands_in(
     if value.trace == index and stands_for(traces[index].steps, value.step, at) {
       gain_of(value, traces, unchecked, earlier) >= count
     }
+  } by {
+    // Without this lemma, the search is slow.
+    stand_in_covers_as_much(traces[index].steps, value.step, at, unchecked, earlier)
   }
 
   if count > 0 {
