@@ -63,8 +63,6 @@ pub fn cover(edit covered: List<u64>, chunks: [Chunk]) -> List<Int> {
     invariant lists_new(numbers, chunks[..at], old covered)
 
     bits = chunk.bits & ~covered[chunk.block]
-    proof bits_combine(chunk.bits, covered[chunk.block])
-    proof bits_combine(covered[chunk.block], bits)
     covered[chunk.block] |= bits
     push_numbers(edit numbers, chunk.block * block_size, bits)
   }
@@ -86,11 +84,7 @@ fn push_numbers(edit numbers: List<Int>, first: Int, word: u64) {
 
   var bits = word
   while bits != 0 {
-    invariant numbers.all_distinct(number => number)
-    invariant every bit in 0..block_size {
-      if has_bit(bits, bit) { has_bit(word, bit) }
-    }
-
+    // The bits that have been cleared are those whose numbers have been added.
     invariant every number: Int {
       numbers.has(number)
         == ((old numbers).has(number)
@@ -99,7 +93,6 @@ fn push_numbers(edit numbers: List<Int>, first: Int, word: u64) {
 
     decreases bits
 
-    proof lowest_bit_is_cleared(bits)
     numbers.push(first + bits.trailing_zeros())
     bits &= bits - 1
   }

@@ -73,13 +73,6 @@ fn inputs_of(steps: [Step], at: Size, last_writers: Map<Text, Size>) -> Inputs {
   }
 
   prove is_from_outside == any location in step.reads { not last_writers.has(location) }
-  prove every source in 0..steps.size {
-    every location in step.reads {
-      if is_latest_write(steps, location, source, at) {
-        last_writers.get(location) == source and sources.has(source)
-      }
-    }
-  }
 
   if step.branch is some(branch) { sources.push(branch) }
   Inputs { sources, is_from_outside }

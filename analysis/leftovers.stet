@@ -296,8 +296,6 @@ fn edges_into(is_wanted: [Bool], inputs: [Inputs]) -> List<Edge> {
 
   var edges = List<Edge>()
   for target, each in inputs {
-    invariant are_in_order(edges, target) and are_edges_into(edges, is_wanted, inputs, target)
-
     if not is_wanted[target] { continue }
     spec before = edges
     for at, source in each.sources {
@@ -392,11 +390,9 @@ fn spread(edit words: List<u64>, seeds: [Seed], edges: [Edge]) {
   claim words.size == old words.size and is_spread(words, seeds, edges)
 
   words.fill(0)
-  proof zero_has_no_bits()
   for at, seed in seeds {
     invariant words.size == old words.size and is_spread(words, seeds[..at], [])
 
-    proof bits_combine(words[seed.step], seed.bit)
     words[seed.step] |= seed.bit
   }
 
@@ -404,7 +400,6 @@ fn spread(edit words: List<u64>, seeds: [Seed], edges: [Edge]) {
   for at, edge in edges {
     invariant words.size == old words.size and is_spread(words, seeds, edges[..at])
 
-    proof bits_combine(words[edge.target], words[edge.source])
     words[edge.target] |= words[edge.source]
   }
 }

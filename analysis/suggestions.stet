@@ -44,13 +44,11 @@ pub fn choose(traces: [Trace], unchecked: [Text]) -> List<Suggestion> {
   var passes_left: i128 = 0
   proof zero_has_no_bits()
   for index, value in values {
-    invariant is_heap(candidates.items(), is_better)
     invariant passes_left == total_gain(candidates.items())
       and 0 <= passes_left <= index * Int.max_value()
     invariant are_candidates(candidates.items(), values[..index], traces, unchecked, suggestions)
 
     proof new_numbers_are_gain(value, traces, unchecked, covered, suggestions)
-    proof first_gain_is_positive(value, traces, unchecked)
     gain = count_new(value.behind, covered)
     candidates.push(Candidate { index, gain }, is_better)
     passes_left += gain
@@ -60,8 +58,10 @@ pub fn choose(traces: [Trace], unchecked: [Text]) -> List<Suggestion> {
   while passes_left > 0 and candidates.pop(is_better) is some(best) {
     invariant is_heap(candidates.items(), is_better)
     invariant are_candidates(candidates.items(), values, traces, unchecked, suggestions)
-    invariant has_promised(covered, unchecked, suggestions)
+
+    // The suggestions so far are right, and `covered` has just what they promised.
     invariant are_best_in_turn(suggestions, traces, unchecked)
+    invariant has_promised(covered, unchecked, suggestions)
     invariant passes_left >= total_gain(candidates.items())
     decreases passes_left
 
@@ -94,7 +94,6 @@ pub fn choose(traces: [Trace], unchecked: [Text]) -> List<Suggestion> {
     }
   }
 
-  proof no_total_is_no_candidates(candidates.items())
   proof no_gain_is_exhaustive(values, traces, unchecked, suggestions)
   suggestions
 }

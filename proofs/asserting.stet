@@ -17,18 +17,6 @@ spec fn is_asserted(before: [Step], after: [Step], at: Int) -> Bool {
   }
 }
 
-proof fn new_dependencies_are_leftovers(before: [Step], after: [Step], at: Int) {
-  require has_final_assertions(before, after) and 0 <= at < before.size
-  claim is_asserted(before, after, at)
-    == any later in before.size..after.size { depends_on(after, later, at) }
-
-  prove every later in before.size..after.size {
-    every location: Text {
-      is_latest_write(after, location, at, later) == is_leftover(before, location, at)
-    }
-  }
-}
-
 spec fn is_behind_asserted(before: [Step], after: [Step], statement: Text) -> Bool {
   any at in 0..before.size {
     is_asserted(before, after, at) and is_behind(before, statement, at)
@@ -46,7 +34,6 @@ proof fn what_is_behind_a_bearing_is_checked(
   claim checks(after, statement)
   decreases at
 
-  old_dependencies_stay(before, after)
   prove every earlier in 0..at {
     if depends_on(before, at, earlier) and is_behind(before, statement, earlier) {
       checks(after, statement)
@@ -63,7 +50,6 @@ proof fn new_bearing_is_on_a_leftover(before: [Step], after: [Step], statement: 
   decreases before.size - at
 
   old_dependencies_stay(before, after)
-  new_dependencies_are_leftovers(before, after, at)
   prove every later in at + 1..before.size {
     if depends_on(after, later, at) and has_bearing(after, later) {
       has_bearing(before, at) or is_behind_asserted(before, after, statement)
@@ -84,7 +70,6 @@ proof fn final_assertions_check_what_is_behind(before: [Step], after: [Step], st
       checks(after, statement)
     }
   } by {
-    new_dependencies_are_leftovers(before, after, at)
     what_is_behind_a_bearing_is_checked(before, after, statement, at)
   }
 
@@ -114,20 +99,6 @@ proof fn suite_checks_what_is_behind(before: [Trace], after: [Trace], statement:
   }
 }
 
-proof fn what_is_behind_ran(steps: [Step], statement: Text, at: Int) {
-  require is_behind(steps, statement, at)
-  claim any step in steps { is_run_of(step, statement) }
-  decreases at
-
-  prove every earlier in 0..at {
-    if is_behind(steps, statement, earlier) {
-      any step in steps { is_run_of(step, statement) }
-    }
-  } by {
-    what_is_behind_ran(steps, statement, earlier)
-  }
-}
-
 spec fn is_behind_suggestion(traces: [Trace], suggestion: Suggestion, statement: Text) -> Bool {
   run = suggestion.written_by
   run.trace < traces.size and is_behind(traces[run.trace].steps, statement, run.step)
@@ -144,13 +115,6 @@ proof fn promises_are_what_is_behind(
   claim is_promised(suggestions, statement)
     == (unchecked.has(statement)
       and any each in suggestions { is_behind_suggestion(traces, each, statement) })
-
-  prove every at, each in suggestions {
-    each.covers.has(statement)
-      == (unchecked.has(statement)
-        and is_behind_suggestion(traces, each, statement)
-        and not is_promised(suggestions[..at], statement))
-  }
 }
 
 proof fn following_checks_what_was_promised(
@@ -170,15 +134,6 @@ proof fn following_checks_what_was_promised(
       == (is_checked(before, statement) or is_promised(suggestions, statement))
   }
 
-  prove every each in suggestions {
-    each.written_by.trace < before.size
-      and is_asserted(
-        before[each.written_by.trace].steps,
-        after[each.written_by.trace].steps,
-        each.written_by.step,
-      )
-  }
-
   prove every index, trace in before {
     every at in 0..trace.steps.size {
       if is_asserted(trace.steps, after[index].steps, at) {
@@ -195,11 +150,6 @@ proof fn following_checks_what_was_promised(
   } by {
     suite_checks_what_is_behind(before, after, statement)
     promises_are_what_is_behind(before, unchecked, suggestions, statement)
-    prove every each in suggestions {
-      if is_behind_suggestion(before, each, statement) { is_executed(before, statement) }
-    } by {
-      what_is_behind_ran(before[each.written_by.trace].steps, statement, each.written_by.step)
-    }
   }
 }
 
@@ -226,16 +176,6 @@ proof fn another_gains_what_it_would_cover(
         and count <= would_cover(before[test_index].steps, at, unchecked, suggestions).size
     })
 
-  prove every index, trace in before {
-    every at in 0..trace.steps.size {
-      if is_asserted(trace.steps, after[index].steps, at) {
-        (index == test_index and is_leftover(trace.steps, other, at)) or any each in suggestions {
-          each.written_by.trace == index and each.written_by.step == at
-        }
-      }
-    }
-  }
-
   prove every statement in unchecked {
     if checked.has(statement) and not is_promised(suggestions, statement) {
       0 <= test_index < before.size and any at in 0..before[test_index].steps.size {
@@ -251,18 +191,6 @@ proof fn another_gains_what_it_would_cover(
   if 0 <= test_index < before.size {
     steps = before[test_index].steps
     if range_list(0, steps.size).first_where(at => is_leftover(steps, other, at)) is some(writer) {
-      prove every at in 0..steps.size {
-        if is_leftover(steps, other, at) { at == writer }
-      }
-
-      prove every statement in unchecked {
-        if checked.has(statement) and not is_promised(suggestions, statement) {
-          is_behind(steps, statement, writer)
-        }
-      }
-
-      prove leaves_value(steps, writer)
-
       // Without this lemma, the search is slow.
       count_is_at_most(
         unchecked,
@@ -270,11 +198,6 @@ proof fn another_gains_what_it_would_cover(
         statement => is_behind(steps, statement, writer)
           and not is_promised(suggestions, statement),
       )
-      prove count <= would_cover(steps, writer, unchecked, suggestions).size
-    } else {
-      prove every at in 0..steps.size {
-        not is_leftover(steps, other, range_list(0, steps.size)[at])
-      }
     }
   }
 }

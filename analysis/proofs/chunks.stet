@@ -23,10 +23,7 @@ proof fn ones_count_numbers(word: u64, first: Int, end: Int) {
   claim range_list(0, end).count(number => has_bit(word, number - first)) == word.count_ones()
   decreases word
 
-  if word == 0 {
-    zero_has_no_bits()
-    count_range(range_list(0, end), number => has_bit(word, number - first))
-  } else {
+  if word != 0 {
     rest = word & (word - 1)
     lowest_bit_is_cleared(word)
     ones_count_numbers(rest, first, end)
@@ -63,7 +60,6 @@ proof fn chunk_adds_its_ones(chunks: [Chunk], covered: [u64], at: Int) {
   after = chunks[..at + 1]
   word = chunk.bits & ~covered[chunk.block]
   first = chunk.block * block_size
-  bits_combine(chunk.bits, covered[chunk.block])
   ones_count_numbers(word, first, covered.size * block_size)
   counts_add(
     range_list(0, covered.size * block_size),
@@ -90,7 +86,6 @@ proof fn sorted_list_is_new_numbers(numbers: [Int], chunks: [Chunk], covered: [u
 
   claim numbers == new_numbers(chunks, covered)
 
-  prove every number in numbers { 0 <= number < covered.size * block_size }
   prove every number in numbers { range_list(0, covered.size * block_size)[number] == number }
   prove every number in numbers { new_numbers(chunks, covered).has(number) }
 

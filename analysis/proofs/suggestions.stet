@@ -66,11 +66,6 @@ spec fn are_candidates(
 
 spec fn total_gain(candidates: [Candidate]) -> Int { candidates.sum(each => each.gain) }
 
-proof fn no_total_is_no_candidates(candidates: [Candidate]) {
-  require every each in candidates { each.gain > 0 }
-  claim total_gain(candidates) >= candidates.size
-}
-
 // Whether just the statements that these suggestions cover are marked.
 spec fn has_promised(covered: [u64], unchecked: [Text], suggestions: [Suggestion]) -> Bool {
   unchecked.size <= covered.size * block_size and every number, statement in unchecked {
@@ -135,18 +130,12 @@ proof fn new_numbers_are_gain(
   )
 
   steps = traces[value.trace].steps
-  chunks_have_what_is_behind(value, steps, unchecked, covered.size)
   filters_agree(
     unchecked,
     covered.size * block_size,
     number => is_new(value.behind, covered, number),
     statement => is_behind(steps, statement, value.step) and not is_promised(earlier, statement),
   )
-}
-
-proof fn first_gain_is_positive(value: Leftover, traces: [Trace], unchecked: [Text]) {
-  require is_value_of(value, traces, unchecked)
-  claim gain_of(value, traces, unchecked, []) > 0
 }
 
 // A suggestion adds to no value's gain, and leaves its own value none.
@@ -181,10 +170,6 @@ proof fn recount_is_kept(
   require is_permutation(candidates, rest + [fresh]) and fresh.index == stale.index < values.size
   require fresh.gain > 0 and fresh.gain == gain_of(values[fresh.index], traces, unchecked, earlier)
   claim are_candidates(candidates, values, traces, unchecked, earlier)
-
-  prove are_candidates(rest + [fresh], values, traces, unchecked, earlier)
-
-  permutation_has_same_items(candidates, rest + [fresh])
 }
 
 proof fn stand_in_covers_as_much(
@@ -238,11 +223,6 @@ proof fn value_stands_in(
     // Without this lemma, the search is slow.
     stand_in_covers_as_much(traces[index].steps, value.step, at, unchecked, earlier)
   }
-
-  if count > 0 {
-    statement = would_cover(traces[index].steps, at, unchecked, earlier)[0]
-    prove unchecked.has(statement) and is_behind(traces[index].steps, statement, at)
-  }
 }
 
 proof fn best_candidate_is_best(
@@ -262,6 +242,7 @@ proof fn best_candidate_is_best(
   require suggestion.covers.size == best.gain
   claim is_best(suggestion, traces, unchecked, earlier)
 
+  // It beats the listed values, since none is undercounted, and each other leftover has a stand-in.
   prove every value in values {
     outranks(suggestion, value.trace, value.step, gain_of(value, traces, unchecked, earlier))
   }
