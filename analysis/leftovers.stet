@@ -42,7 +42,10 @@ pub fn find(trace: Size, steps: [Step], unchecked: Set<Text>) -> List<Leftover> 
   found = dependencies.find(steps)
   var is_wanted = List.filled(steps.size, false)
   var leftovers = last_values(trace, steps, found, edit is_wanted)
-  add_statements(edit leftovers, steps, found.inputs, is_wanted, unchecked)
+
+  // Only the edges are passed on, so that the dependencies are freed before the chunks pile up.
+  edges = edges_into(is_wanted, found.inputs)
+  add_statements(edit leftovers, steps, edges, is_wanted, unchecked)
   prove every each in leftovers {
     if each.behind.size > 0 {
       any statement in unchecked.keys() { is_behind(steps, statement, each.step) }
@@ -186,11 +189,11 @@ fn want(edit is_wanted: List<Bool>, sources: [Size]) {
 fn add_statements(
   edit leftovers: List<Leftover>,
   steps: [Step],
-  inputs: [Inputs],
+  edges: [Edge],
   is_wanted: [Bool],
   unchecked: Set<Text>,
 ) {
-  proved require are_inputs_of(inputs, steps) and is_closed(is_wanted, steps, 0)
+  proved require is_closed(is_wanted, steps, 0) and are_edges_of(edges, is_wanted, steps)
   proved require every each in leftovers {
     each.step < steps.size and is_wanted[each.step] and each.behind.size == 0
   }
@@ -199,7 +202,6 @@ fn add_statements(
   claim every each in leftovers { is_described(each, steps, unchecked.keys()) }
 
   spec names = unchecked.keys()
-  edges = edges_into(is_wanted, inputs)
   blocks = seeds_by_block(steps, is_wanted, unchecked)
   prove every each in leftovers {
     every number, name in names {
@@ -229,7 +231,7 @@ fn add_statements(
     prove every at, word in words {
       if is_wanted[at] { is_word_of(word, steps, names, block, at) }
     } by {
-      word_is_right(words, steps, inputs, is_wanted, names, block, seeds, edges, at)
+      word_is_right(words, steps, is_wanted, names, block, seeds, edges, at)
     }
 
     proof zero_has_no_bits()
@@ -269,6 +271,19 @@ spec fn are_in_order(edges: [Edge], end: Int) -> Bool {
     edge.source < edge.target < end
       and every before in 0..at { edges[before].target <= edge.target }
   }
+}
+
+// Whether these are real dependencies, in order, and have all those of the wanted steps.
+spec fn are_edges_of(edges: [Edge], is_wanted: [Bool], steps: [Step]) -> Bool {
+  are_in_order(edges, steps.size)
+    and (every edge in edges { depends_on(steps, edge.target, edge.source) })
+    and every at, wanted in is_wanted {
+      every earlier in 0..at {
+        if wanted and depends_on(steps, at, earlier) {
+          any edge in edges { edge.target == at and edge.source == earlier }
+        }
+      }
+    }
 }
 
 // Whether these are just the dependencies of the wanted steps before `end`.

@@ -47,7 +47,6 @@ proof fn what_is_behind_is_wanted(steps: [Step], is_wanted: [Bool], at: Int) {
 proof fn word_is_right(
   words: [u64],
   steps: [Step],
-  inputs: [Inputs],
   is_wanted: [Bool],
   names: [Text],
   block: Int,
@@ -55,8 +54,7 @@ proof fn word_is_right(
   edges: [Edge],
   at: Int,
 ) {
-  require are_inputs_of(inputs, steps) and is_closed(is_wanted, steps, 0)
-  require are_edges_into(edges, is_wanted, inputs, steps.size)
+  require is_closed(is_wanted, steps, 0) and are_edges_of(edges, is_wanted, steps)
   require are_seeds_of(seeds, block, steps, is_wanted, names, steps.size)
   require words.size == steps.size and is_spread(words, seeds, edges)
   require 0 <= at < steps.size and is_wanted[at]
@@ -66,21 +64,10 @@ proof fn word_is_right(
   prove every earlier in 0..at {
     if depends_on(steps, at, earlier) { is_word_of(words[earlier], steps, names, block, earlier) }
   } by {
-    word_is_right(words, steps, inputs, is_wanted, names, block, seeds, edges, earlier)
+    word_is_right(words, steps, is_wanted, names, block, seeds, edges, earlier)
   }
 
-  // The edges into this step are just its dependencies.
-  prove every edge in edges {
-    if edge.target == at { depends_on(steps, at, edge.source) }
-  }
-
-  prove every earlier in 0..at {
-    if depends_on(steps, at, earlier) {
-      any edge in edges { edge.target == at and edge.source == earlier }
-    }
-  }
-
-  // So the bits that they bring are those of the statements behind its sources.
+  // The bits that the edges bring are those of the statements behind its sources.
   prove every bit in 0..block_size {
     (any edge in edges { edge.target == at and has_bit(words[edge.source], bit) })
       == any earlier in 0..at {
