@@ -11,9 +11,11 @@
 1. A read depends only on the latest earlier write to that location, in the same test.
 2. Every statement that ran is either checked or unchecked, and nothing else is. It's checked exactly when one of its runs had a bearing on an assertion.
 3. Adding an assertion never makes a checked statement unchecked.
-4. Each checked statement comes with a chain of steps that really leads to an assertion.
+4. Each checked statement comes with a chain of steps that really leads to an assertion, and no chain is shorter.
 5. An assertion is called constant exactly when nothing but the test's own constants reached it.
-6. If I assert a suggested value, I cover just the statements that I was promised, and no other leftover value would have covered more.
+6. If I assert the suggested values in turn, each covers just the statements that I was promised, and no other leftover value would have covered more in its place.
+7. No list has a statement twice, or a test's assertion twice, so the summary's counts are true.
+8. No traces make a call panic or run forever.
 
 ## Other rules that a user would notice
 

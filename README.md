@@ -69,18 +69,25 @@ It knows only what the traces say. A statement that matters because of what it s
 
 ## What's proved
 
-These hold for every call that returns. The terms are defined in analysis/meaning.stet.
+These hold for any traces. The terms are defined in analysis/meaning.stet, and the rules that compare two analyses are in proved.stet.
 
+- `analyze`, `chain`, `suggestions` and `summary` always end, and never panic, unless memory runs out.
+- Traces are refused exactly when a branch isn't an earlier step.
 - A read depends on the latest earlier write to its location in the same test, and on no other.
 - A statement of the program is reported as checked exactly when one of its runs is an assertion, or one depends on it through reads and branches.
-- Every statement of the program that ran is either checked or unchecked, never both, and nothing else is listed.
-- Adding an assertion anywhere, turning a step into one, or adding tests at the end never makes a checked statement unchecked (proved.stet). This leaves out an added assertion that writes a location which a later step reads.
-- Just the checked statements have chains. Each starts at a run of its statement, follows real dependencies and ends at an assertion.
-- An assertion is reported as constant exactly when, each time that the test ran it, it depended on no statement of the program and no value from before the trace.
-- Traces are refused exactly when a branch isn't an earlier step.
+- Every statement of the program that ran is either checked or unchecked, never both, and nothing else is listed. Each is listed once, in the order that they first ran.
+- Adding an assertion anywhere, turning a step into one, or adding tests at the end never makes a checked statement unchecked. This leaves out an added assertion that writes a location which a later step reads.
+- Just the checked statements have chains. Each starts at a run of its statement, follows real dependencies and ends at an assertion. No chain in any test is shorter, and none that's as short starts earlier.
+- An assertion is reported as constant exactly when, each time that the test ran it, it depended on no statement of the program and no value from before the trace. It's listed once for that test, at its first run, and the list is in the order that those ran.
+- Each suggestion names a value that's left when its test ends, and lists just the unchecked statements behind it that no earlier suggestion lists. That list is never empty. No leftover of any test would add more, ties go as NOTES.md says, and after the last suggestion none would add any.
+- If you assert the first few suggestions and analyze again, the statements that become checked are just those that they listed. If you assert any other location in place of the next one, you check no more of the remaining statements than that one listed. Both are about assertions that are test code at the end of a test, write nothing and have no branch. Nothing says that fewer assertions couldn't cover as much.
+
+The release of a project that adds the package repeats the proofs that rule out panics, which takes about half a minute the first time. Such a project can say `must terminate`, and can prove `claim never panics` of a function that calls the package. But `must not panic` there is refused, since it doesn't use the package's claims.
 
 ## What's only tested
 
-The suggestions, that chains are the shortest, and that the lists are in order and have no repeats are compared with a slow model on random suites. Another test asserts each suggestion, and sees that it checks just what it promised. The summary and JSON have example tests. Indexes and sums that aren't proved safe are checked at run time.
+The summary's text, which step a `BadBranch` names, reading traces from JSON and the demo have example tests. The demo has one index that's checked at run time.
 
-test/large.stet runs traces of a million steps, which take half a second to analyze. `suggestions()` and `summary()` also make a pass over a trace for each 64 unchecked statements, and keep those that are behind each leftover. With 10,000 of them behind each of 100,000 leftovers, the whole run takes about 2 seconds and 730 MB.
+The lists, the chains' lengths and starts, the constant assertions and the suggestions are also compared with a slow model on random suites, in case a definition in analysis/meaning.stet is wrong.
+
+Speed and memory are only measured. test/large.stet runs traces of a million steps, which take half a second to analyze. `suggestions()` and `summary()` also make a pass over a trace for each 64 unchecked statements, and keep those that are behind each leftover. With 10,000 of them behind each of 100,000 leftovers, the whole run takes about 2 seconds and 730 MB.
