@@ -72,7 +72,7 @@ It knows only what the traces say. A statement that matters because of what it s
 These hold for any traces. The terms are defined in analysis/meaning.stet, and the rules that compare two analyses are in proved.stet.
 
 - `analyze`, `chain`, `suggestions` and `summary` always end, and never panic, unless memory runs out.
-- Traces are refused exactly when a branch isn't an earlier step.
+- Traces are refused exactly when a branch isn't an earlier step, and `BadBranch` names the first such branch.
 - A read depends on the latest earlier write to its location in the same test, and on no other.
 - A statement of the program is reported as checked exactly when one of its runs is an assertion, or one depends on it through reads and branches.
 - Every statement of the program that ran is either checked or unchecked, never both, and nothing else is listed. Each is listed once, in the order that they first ran.
@@ -86,7 +86,7 @@ The release of a project that adds the package repeats the proofs that rule out 
 
 ## What's only tested
 
-The summary's text, which step a `BadBranch` names, reading traces from JSON and the demo have example tests. The demo has one index that's checked at run time.
+The summary's text, reading traces from JSON and the demo have example tests. The demo has one index that's checked at run time.
 
 The lists, the chains' lengths and starts, the constant assertions and the suggestions are also compared with a slow model on random suites, in case a definition in analysis/meaning.stet is wrong.
 

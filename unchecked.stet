@@ -12,7 +12,7 @@ import ./analysis/dependencies
 import ./analysis/influence
 import ./analysis/meaning {
   are_best_in_turn, are_exhaustive, branches_point_back, has_no_repeats, is_as_good, is_chain,
-  is_checked, is_executed, is_in_running_order,
+  is_checked, is_executed, is_first_bad_branch, is_in_running_order,
 }
 import ./analysis/suggestions as choosing
 import ./analysis/trace as recording
@@ -46,6 +46,7 @@ pub fn analyze(take traces: List<Trace>) -> Report fails BadBranch {
   claim never panics
   claim terminates
   claim succeeds == every trace in old traces { branches_point_back(trace.steps) }
+  claim if fails BadBranch(bad) { is_first_bad_branch(bad, old traces) }
   claim if succeeds { result.traces == old traces }
   claim if succeeds {
     every statement: Text {

@@ -2,12 +2,23 @@
 // the code that it judges.
 
 import ./suggestions { Suggestion }
-import ./trace { Run, Step, Trace }
+import ./trace { BadBranch, Run, Step, Trace }
 
 pub spec fn branches_point_back(steps: [Step]) -> Bool {
   every at, step in steps {
     if step.branch is some(branch) { 0 <= branch < at }
   }
+}
+
+// Whether this names the suite's first branch that isn't an earlier step.
+pub spec fn is_first_bad_branch(bad: BadBranch, traces: [Trace]) -> Bool {
+  if bad.trace >= traces.size { return false }
+  steps = traces[bad.trace].steps
+  bad.step < steps.size
+    and is_governed_by(steps[bad.step], bad.branch)
+    and not 0 <= bad.branch < bad.step
+    and branches_point_back(steps[..bad.step])
+    and every trace in traces[..bad.trace] { branches_point_back(trace.steps) }
 }
 
 pub spec fn is_written_before(steps: [Step], location: Text, reader: Int) -> Bool {

@@ -1,7 +1,7 @@
 // What the user records of a test's run.
 
 import json { Json }
-import ./meaning { branches_point_back }
+import ./meaning { branches_point_back, is_first_bad_branch }
 
 // One run of one statement. Statements and locations are names of the user's choice, which are the
 // same only if they're spelled the same.
@@ -38,6 +38,7 @@ pub BadBranch is Shown {
 // Guessing at such a branch, or ignoring it, could report a checked statement as unchecked.
 pub fn check_branches(traces: [Trace]) fails BadBranch {
   claim succeeds == every trace in traces { branches_point_back(trace.steps) }
+  claim if fails BadBranch(bad) { is_first_bad_branch(bad, traces) }
 
   for index, trace in traces {
     for at, step in trace.steps {

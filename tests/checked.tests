@@ -81,6 +81,11 @@ test "a branch has to be an earlier step" {
     == "step 2 of trace 1 has the branch 3, which isn't an earlier step"
 }
 
+test "a refusal names the first bad branch" {
+  bad: List<Step> = [run("a"), run("b", branch: 0), run("c", branch: 7), run("d", branch: 8)]
+  expect analyze(suite([[], bad, bad])) fails BadBranch { trace: 1, step: 2, branch: 7 }
+}
+
 test "the lists are the model's" (seed: u64) {
   traces = random_suite(seed)
   report = analyze(traces)
