@@ -76,7 +76,7 @@ These hold for any traces. The terms are defined in analysis/meaning.stet, and t
 - A read depends on the latest earlier write to its location in the same test, and on no other.
 - A statement of the program is reported as checked exactly when one of its runs is an assertion, or one depends on it through reads and branches.
 - Every statement of the program that ran is either checked or unchecked, never both, and nothing else is listed. Each is listed once, in the order that they first ran.
-- Adding an assertion anywhere, turning a step into one, or adding tests at the end never makes a checked statement unchecked. This leaves out an added assertion that writes a location which a later step reads.
+- Adding an assertion anywhere, turning a step into one, or adding tests at the end never makes a checked statement unchecked. This leaves out an added assertion that overwrites a value without reading it, when a later step had read that value. There a statement can become unchecked (see NOTES.md).
 - Just the checked statements have chains. Each starts at a run of its statement, follows real dependencies and ends at an assertion. No chain in any test is shorter, and none that's as short starts earlier.
 - An assertion is reported as constant exactly when, each time that the test ran it, it depended on no statement of the program and no value from before the trace. It's listed once for that test, at its first run, and the list is in the order that those ran.
 - Each suggestion names a value that's left when its test ends, and lists just the unchecked statements behind it that no earlier suggestion lists. That list is never empty. No leftover of any test would add more, ties go as NOTES.md says, and after the last suggestion none would add any.

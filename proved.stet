@@ -28,13 +28,23 @@ spec fn is_kept(before: Step, after: Step, gap: Int) -> Bool {
     and if before.branch is some(from) { after.branch is some(to) and to == moved(from, gap) }
 }
 
-// Whether a trace has all of its old steps, around a new one at `gap` that overwrites nothing that
-// the later ones read. If the gap is at the end, then any steps may follow, or none.
+// Whether a new step at `gap` comes between a write and a step that read it, and overwrites that
+// value without checking it.
+spec fn hides_value(before: [Step], added: Step, gap: Int, reader: Int, location: Text) -> Bool {
+  added.writes.has(location)
+    and not (added.is_assertion and added.reads.has(location))
+    and any writer in 0..gap { is_latest_write(before, location, writer, reader) }
+}
+
+// Whether a trace has all of its old steps, around a new one at `gap` that hides no value from the
+// later ones. If the gap is at the end, then any steps may follow, or none.
 pub spec fn is_extended(before: [Step], after: [Step], gap: Int) -> Bool {
   0 <= gap <= before.size and every at, step in before {
     moved(at, gap) < after.size
       and is_kept(step, after[moved(at, gap)], gap)
-      and every location in step.reads { at < gap or not after[gap].writes.has(location) }
+      and every location in step.reads {
+        at < gap or not hides_value(before, after[gap], gap, at, location)
+      }
   }
 }
 
@@ -79,7 +89,7 @@ proof fn bearing_is_kept(before: [Step], after: [Step], gap: Int, at: Int) {
 
   prove every later in at + 1..before.size {
     if depends_on(before, later, at) and has_bearing(before, later) {
-      depends_on(after, moved(later, gap), moved(at, gap)) and has_bearing(after, moved(later, gap))
+      has_bearing(after, moved(at, gap))
     }
   } by {
     dependency_is_kept(before, after, gap, later, at)
@@ -87,17 +97,23 @@ proof fn bearing_is_kept(before: [Step], after: [Step], gap: Int, at: Int) {
   }
 }
 
+// A dependency is kept, unless the new assertion has checked the value itself.
 proof fn dependency_is_kept(before: [Step], after: [Step], gap: Int, later: Int, earlier: Int) {
   require is_extended(before, after, gap) and depends_on(before, later, earlier)
   claim depends_on(after, moved(later, gap), moved(earlier, gap))
+    or (earlier < gap <= later and after[gap].is_assertion and depends_on(after, gap, earlier))
 
   prove every location in before[later].reads {
     if is_latest_write(before, location, earlier, later) {
-      is_latest_write(after, location, moved(earlier, gap), moved(later, gap))
+      if earlier < gap <= later and after[gap].writes.has(location) {
+        after[gap].is_assertion and depends_on(after, gap, earlier)
+      } else {
+        is_latest_write(after, location, moved(earlier, gap), moved(later, gap))
+      }
     }
   } by {
     prove every between in moved(earlier, gap) + 1..moved(later, gap) {
-      not after[between].writes.has(location)
+      between == gap or not after[between].writes.has(location)
     } by {
       if between != gap {
         spec was = if between < gap { between } else { between - 1 }

@@ -4,19 +4,23 @@ import ./helpers { assertion, random_suite, report_on, run }
 test "an assertion that's inserted anywhere loses no checked statement" (seed: u64, reads: u8) {
   traces = random_suite(seed)
   before = analyze(traces)
+
+  // As in `assert stack.pop() == 3`, it may change what it reads, or keep a value of its own.
+  location = "v{reads % 4}"
+  added = Step { ..assertion(location), writes: each([], [location], ["new"]) }
   for gap in 0..=traces[0].steps.size {
     var longer = traces
     for edit step in longer[0].steps {
       if step.branch is some(branch) and branch >= gap { step.branch = branch + 1 }
     }
 
-    longer[0].steps.insert(gap, assertion("v{reads % 4}"))
+    longer[0].steps.insert(gap, added)
     expect Set.of(analyze(longer).checked).has_all(Set.of(before.checked))
   }
 }
 
 // This is the one exception, which NOTES.md explains.
-test "an assertion that overwrites a value hides the earlier write, as any step would" {
+test "an assertion that overwrites a value without reading it hides the earlier write" {
   overwriting = Step { ..assertion(""), writes: ["x"] }
   expect report_on([run("a", writes: "x"), overwriting, assertion("x")]).unchecked == ["a"]
 }
