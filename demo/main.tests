@@ -35,6 +35,21 @@ test "the cart's test runs every line, and checks fewer than half" with scenario
   })
 }
 
+test "a chain's names are escaped, as the summary's are" with scenarios {
+  scenarios.run(main, autostart: false, () => {
+    first = `{"statement": "a", "writes": ["x"]}`
+    second = `{"statement": "b\nc", "reads": ["x"], "is_assertion": true}`
+    write_file("odd.json", `[{"name": "t\r", "steps": [` + first + ", " + second + "]}]")
+    expect run_command("odd.json a 'd\te'").stdout.lines()[2..] == [
+      `Checked in "t\u{d}":`,
+      "  step 0: a",
+      `  step 1: b\u{a}c`,
+      "",
+      `No assertion checks d\u{9}e`,
+    ]
+  })
+}
+
 test "a misspelled field or a bad branch is refused" with scenarios {
   scenarios.run(main, autostart: false, () => {
     for (field, complaint) in [

@@ -1,4 +1,4 @@
-import unchecked { Trace, analyze }
+import unchecked { Step, Trace, analyze }
 import ./helpers { assertion, report_on, run }
 
 test "a summary leaves out the sections that are empty" {
@@ -49,4 +49,21 @@ test "each line of a summary names the test that it's about" {
       z at the end of "hopeful" would cover 2 more
       y at the end of "hasty" would cover 1 more
     """
+}
+
+test "a line break or a control character in a name is shown as an escape" {
+  steps: List<Step> = [
+    Step { statement: "total = (a +\n  b)", writes: ["row\r1"] },
+    Step { statement: "assert (\n  true)", is_assertion: true, is_test_code: true },
+  ]
+
+  expect analyze([Trace { name: "wipes \u{1b}[2J", steps }]).summary().lines()[3..] == [
+    `  total = (a +\u{a}  b)`,
+    "",
+    "Assertions that depend only on test constants:",
+    `  assert (\u{a}  true) (step 1 of "wipes \u{1b}[2J")`,
+    "",
+    "Values to check next:",
+    `  row\u{d}1 at the end of "wipes \u{1b}[2J" would cover 1 more`,
+  ]
 }
