@@ -55,7 +55,7 @@ A `Trace` has one test's steps, in the order that they ran. Only a step's `state
 | `chain(statement)` | A shortest chain from the statement to an assertion, or none if it isn't checked. Each `Run` in it has a `trace`, a `step` and a `statement`. |
 | `constant_assertions` | A `Run` for each assertion that saw nothing but test constants, every time that a test ran it. |
 | `suggestions()` | Locations to assert at the end of a test. The first `covers` the most unchecked statements, and each later one the most of those that remain. |
-| `summary()` | All of that but the chains, as text. |
+| `summary()` | All of that but the chains, as text, with a line for each finding. A line break or a control character in a name is shown as an escape, such as `\u{a}`. |
 | `traces` | The traces that you gave it. |
 
 It knows only what the traces say. A statement that matters because of what it skipped, such as an `if` that didn't overwrite a value, is unchecked unless a step names it as its `branch`. And a suggestion may name a local variable that the test can't reach, unless you record the end of its scope as a write by test code.

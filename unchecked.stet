@@ -6,6 +6,7 @@ pub module
 must not panic
 must terminate
 
+import error
 import ./analysis/constants { are_constant_assertions }
 import ./analysis/coverage { Coverage }
 import ./analysis/dependencies
@@ -152,8 +153,9 @@ pub fn Report.summary(self) -> Text {
   out
 }
 
+// Names come from the traces, so they're escaped, or a line break in one would look like a finding.
 fn add_section(edit out: Text, title: Str, lines: [Text]) {
   if lines.is_empty() { return }
   out.add("\n\n{title}:")
-  for line in lines { out.add("\n  {line}") }
+  for line in lines { out.add("\n  {error.printable(line, Int.max_value())}") }
 }

@@ -1,15 +1,21 @@
 // A program that uses the package. It reads a JSON list of traces, such as cart.json, and prints
 // their summary, and then the chain of each statement that's named after the file.
 
+import error
 import io
 import json
 import unchecked { Report, Trace }
 
-fn print_chain(report: Report, statement: Str) {
-  chain = report.chain(statement) else return Console.print("\nNo assertion checks {statement}")
+fn printable(name: Str) -> Text { error.printable(name, Int.max_value()) }
 
-  Console.print("\nChecked in \"{report.traces[chain[0].trace].name}\":")
-  for run in chain { Console.print("  step {run.step}: {run.statement}") }
+fn print_chain(report: Report, statement: Str) {
+  chain = report.chain(statement)
+    else return Console.print("\nNo assertion checks {printable(statement)}")
+
+  Console.print("\nChecked in \"{printable(report.traces[chain[0].trace].name)}\":")
+  for run in chain {
+    Console.print("  step {run.step}: {printable(run.statement)}")
+  }
 }
 
 fn main() -> u8 {
