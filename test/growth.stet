@@ -1,0 +1,56 @@
+// Checks that a summary's memory and time stay in proportion to the traces, whatever their shape.
+
+import tasks
+import unchecked { Step, Trace }
+
+// A summary needs a few hundred bytes for each step, and a few seconds for the largest of these.
+const bytes_per_step = 1000
+const time_limit = 40s
+
+fn update(statement: Text, location: Str) -> Step {
+  Step { statement, reads: [location], writes: [location] }
+}
+
+fn store(at: Size) -> Step {
+  Step { statement: "store", reads: ["x"], writes: ["items[{at}]"] }
+}
+
+// Each of 50 tests starts up in 10,000 statements, and then fills a list with 5,000 results.
+fn filled_lists() -> List<Trace> {
+  steps = List.filled_by(10_000, at => update("s{at}", "x")) + List.filled_by(5000, at => store(at))
+  List.filled_by(50, index => Trace { name: "test {index}", steps })
+}
+
+// A value is stored after each of 50,000 statements, so no two leftovers cover the same ones.
+fn snapshots() -> List<Trace> {
+  steps = List.filled_by(100_000, at => if at % 2 == 0 { update("s{at}", "x") } else { store(at) })
+  [Trace { name: "snapshots", steps }]
+}
+
+fn separate_values() -> List<Trace> {
+  [Trace { name: "separate", steps: List.filled_by(1_000_000, at => update("s{at}", "v{at}")) }]
+}
+
+fn fits(name: Str, take traces: List<Trace>) -> Bool {
+  memory = bytes_per_step * traces.sum(trace => trace.steps.size)
+  report = unchecked.analyze(traces)
+  start = Clock.monotonic()
+  limits = tasks.Limits { cpu: :total(time_limit), memory }
+  _ = tasks.isolated(limits: limits, () => report.summary().size) catch stop {
+    Console.print("{name}: STOPPED, {stop}")
+    return false
+  }
+
+  Console.print("{name}: ok in {Clock.monotonic() - start}")
+  true
+}
+
+fn main() -> u8 {
+  results = [
+    fits("filled lists", filled_lists()),
+    fits("snapshots", snapshots()),
+    fits("separate values", separate_values()),
+  ]
+
+  if results.has(false) { 1 } else { 0 }
+}
