@@ -1,5 +1,6 @@
 // Checks that a summary's memory and time stay in proportion to the traces, whatever their shape.
 
+import random
 import tasks
 import unchecked { Step, Trace }
 
@@ -31,6 +32,31 @@ fn separate_values() -> List<Trace> {
   [Trace { name: "separate", steps: List.filled_by(1_000_000, at => update("s{at}", "v{at}")) }]
 }
 
+// Draws 100,000 steps, in one test or many. Some carry on one of a few long histories, and the
+// others leave a value of their own. The seed decides how many there are of each thing.
+fn random_shape(seed: u64) -> List<Trace> {
+  var rng = random.new(seed), traces = List<Trace>()
+  tests = 1 << rng.below(4)
+  statements = 1 << (10 + rng.below(10))
+  histories = 1 << rng.below(8)
+  leftover_odds = 2 + rng.below(3)
+  for index in 0..tests {
+    steps = List.filled_by(100_000 / tests, at => {
+      history = "h{rng.below(histories)}"
+      Step {
+        statement: "s{rng.below(statements)}",
+        reads: [history] + List.filled_by(rng.below(2), _ => "h{rng.below(histories)}"),
+        writes: [if rng.below(leftover_odds) == 0 { "v{at}" } else { history }],
+        branch: if at > 0 and rng.below(100) == 0 { rng.below(at) } else { none },
+      }
+    })
+
+    traces.push(Trace { name: "test {index}", steps })
+  }
+
+  traces
+}
+
 fn fits(name: Str, take traces: List<Trace>) -> Bool {
   memory = bytes_per_step * traces.sum(trace => trace.steps.size)
   report = unchecked.analyze(traces)
@@ -46,11 +72,12 @@ fn fits(name: Str, take traces: List<Trace>) -> Bool {
 }
 
 fn main() -> u8 {
-  results = [
+  var results: List<Bool> = [
     fits("filled lists", filled_lists()),
     fits("snapshots", snapshots()),
     fits("separate values", separate_values()),
   ]
 
+  for seed in 0..12 { results.push(fits("shape {seed}", random_shape(u64(seed)))) }
   if results.has(false) { 1 } else { 0 }
 }
