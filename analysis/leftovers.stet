@@ -124,7 +124,7 @@ spec fn is_stood_for(leftovers: [Leftover], steps: [Step], at: Int) -> Bool {
 }
 
 // Whether all that a wanted step depends on is wanted too, for the steps from `from` on.
-spec fn is_closed(is_wanted: [Bool], steps: [Step], from: Int) -> Bool {
+pub spec fn is_closed(is_wanted: [Bool], steps: [Step], from: Int) -> Bool {
   is_wanted.size == steps.size and every later, wanted in is_wanted {
     every at in 0..later {
       if later >= from and wanted and depends_on(steps, later, at) { is_wanted[at] }
