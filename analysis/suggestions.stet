@@ -2,15 +2,14 @@
 
 part proofs/suggestions
 
-import ./chunks { are_in_blocks, block_size, count_new, cover, is_covered, is_new, new_numbers }
-import ./leftovers {
-  Leftover, chunks_have_what_is_behind, is_described, stand_in_has_statement, stands_for,
-}
+import ./dependencies
+import ./leftovers { Leftover, stand_in_has_statement, stands_for }
 import ./meaning {
   are_best_in_turn, are_exhaustive, branches_point_back, has_no_repeats, is_behind, is_best,
   is_first_leftover, is_promised, is_step_of, leaves_value, outranks, would_cover,
 }
 import ./proofs/counting { count_is_at_most }
+import ./tally { Tally, count_is_gain }
 import ./trace { Run, Step, Trace }
 
 // Says to assert `location` at the end of the test that `written_by` is in.
@@ -35,21 +34,22 @@ pub fn choose(traces: [Trace], unchecked: [Text]) -> List<Suggestion> {
   proved require has_no_repeats(unchecked)
   claim are_best_in_turn(result, traces, unchecked) and are_exhaustive(result, traces, unchecked)
 
-  values = all_leftovers(traces, unchecked)
-  var covered = List.filled(unchecked.size.ceil_div(block_size), u64(0))
+  var tally = Tally { unchecked: Set.of(unchecked) }
+  prove tally.unchecked.keys() == unchecked
+  values = all_leftovers(traces, edit tally)
   var candidates = Heap<Candidate>(), suggestions = List<Suggestion>()
 
   // Each pass below takes at least 1 from the candidates' total gain, so the passes never run out
   // before the candidates do. Counting them lets a caller's build see that the loop ends.
   var passes_left: i128 = 0
-  proof zero_has_no_bits()
   for index, value in values {
     invariant passes_left == total_gain(candidates.items())
       and 0 <= passes_left <= index * Int.max_value()
     invariant are_candidates(candidates.items(), values[..index], traces, unchecked, suggestions)
 
-    proof new_numbers_are_gain(value, traces, unchecked, covered, suggestions)
-    gain = count_new(value.behind, covered)
+    proof count_is_gain(tally, traces, unchecked, suggestions, value.trace, value.step)
+    gain = tally.gain(value.trace, value.step)
+    if gain == 0 { continue }
     candidates.push(Candidate { index, gain }, is_better)
     passes_left += gain
   }
@@ -59,9 +59,10 @@ pub fn choose(traces: [Trace], unchecked: [Text]) -> List<Suggestion> {
     invariant is_heap(candidates.items(), is_better)
     invariant are_candidates(candidates.items(), values, traces, unchecked, suggestions)
 
-    // The suggestions so far are right, and `covered` has just what they promised.
+    // The suggestions so far are right, and the tally has covered just what they promised.
     invariant are_best_in_turn(suggestions, traces, unchecked)
-    invariant has_promised(covered, unchecked, suggestions)
+    invariant tally.is_of(traces) and tally.follows(unchecked, suggestions)
+    invariant are_counted(values, tally)
     invariant passes_left >= total_gain(candidates.items())
     decreases passes_left
 
@@ -72,15 +73,17 @@ pub fn choose(traces: [Trace], unchecked: [Text]) -> List<Suggestion> {
     prove are_candidates(rest + [best], values, traces, unchecked, suggestions)
 
     value = values[best.index]
-    proof new_numbers_are_gain(value, traces, unchecked, covered, suggestions)
-    gain = count_new(value.behind, covered)
+    proof count_is_gain(tally, traces, unchecked, suggestions, value.trace, value.step)
+    gain = tally.gain(value.trace, value.step)
+    prove gain <= best.gain and passes_left + 1 >= total_gain(rest) + best.gain
     if gain == best.gain {
-      suggestion = suggest(value, traces, unchecked, edit covered, proof_only(suggestions))
+      suggestion = suggest(value, traces, edit tally, proof_only(suggestions))
       proof best_candidate_is_best(suggestion, best, rest, values, traces, unchecked, suggestions)
       proof gains_fall(values, best.index, traces, unchecked, suggestions, suggestion)
       suggestions.push(suggestion)
     } else if gain > 0 {
       candidates.push(Candidate { ..best, gain }, is_better)
+      prove total_gain(candidates.items()) == total_gain(rest) + gain
       proof recount_is_kept(
         candidates.items(),
         rest,
@@ -98,42 +101,50 @@ pub fn choose(traces: [Trace], unchecked: [Text]) -> List<Suggestion> {
   suggestions
 }
 
-// Lists the leftovers that are worth asserting, in the order that breaks ties.
-fn all_leftovers(traces: [Trace], unchecked: [Text]) -> List<Leftover> {
+// Adds each trace to the tally, and lists the leftovers in the order that breaks ties.
+fn all_leftovers(traces: [Trace], edit tally: Tally) -> List<Leftover> {
   proved require every trace in traces { branches_point_back(trace.steps) }
-  proved require has_no_repeats(unchecked)
-  claim are_values_of(result, traces, unchecked, traces.size)
+  proved require tally.is_of(traces) and tally.gains.is_empty() and tally.covered.is_empty()
+  claim are_values_of(result, traces, traces.size) and are_counted(result, tally)
+  claim tally.is_of(traces)
+    and tally.covered.is_empty()
+    and identical(tally.unchecked, old tally.unchecked)
 
-  numbered = Set.of(unchecked)
-  prove numbered.keys() == unchecked
   var values = List<Leftover>()
   for index, trace in traces {
-    invariant are_values_of(values, traces, unchecked, index)
+    invariant are_values_of(values, traces, index)
+    invariant are_counted(values, tally)
+    invariant tally.gains.size == index and tally.is_of(traces) and tally.covered.is_empty()
+    invariant identical(tally.unchecked, old tally.unchecked)
 
-    values.append(leftovers.find(index, trace.steps, numbered))
+    found = dependencies.find(trace.steps)
+    var is_wanted = List.filled(trace.steps.size, false)
+    values.append(leftovers.find(index, trace.steps, found, edit is_wanted))
+    tally.add(traces, found.inputs, is_wanted)
   }
 
   values
 }
 
-// Suggests a value, and marks all that's behind it as covered.
+// Suggests a value, and covers all that's behind it.
 fn suggest(
   value: Leftover,
   traces: [Trace],
-  unchecked: [Text],
-  edit covered: List<u64>,
+  edit tally: Tally,
   earlier: ProofOnly<List<Suggestion>>,
 ) -> Suggestion {
-  proved require is_value_of(value, traces, unchecked) and has_promised(covered, unchecked, earlier)
-  claim is_suggestion_of(result, value, traces, unchecked, earlier)
-  claim has_promised(covered, unchecked, earlier + [result])
+  proved require is_value_of(value, traces) and tally.counts(value.trace, value.step)
+  proved require tally.is_of(traces) and tally.follows(tally.unchecked.keys(), earlier)
+  claim is_suggestion_of(result, value, traces, tally.unchecked.keys(), earlier)
+  claim tally.is_of(traces) and tally.is_same_suite(old tally)
+  claim tally.follows(tally.unchecked.keys(), earlier + [result])
 
-  proof new_numbers_are_gain(value, traces, unchecked, covered, earlier)
-  proof chunks_have_what_is_behind(value, traces[value.trace].steps, unchecked, covered.size)
+  covers = tally.covers(traces, value.trace, value.step)
+  tally.cover(traces, covers)
   statement = traces[value.trace].steps[value.step].statement
   Suggestion {
     location: value.location,
     written_by: Run { trace: value.trace, step: value.step, statement },
-    covers: cover(edit covered, value.behind).map(number => unchecked[number]),
+    covers,
   }
 }

@@ -3,35 +3,31 @@
 
 part of suggestions
 
-// Whether this is a leftover whose chunks are right, with an unchecked statement behind it.
-spec fn is_value_of(value: Leftover, traces: [Trace], unchecked: [Text]) -> Bool {
-  if value.trace >= traces.size { return false }
-  steps = traces[value.trace].steps
-  is_first_leftover(steps, value.location, value.step)
-    and is_described(value, steps, unchecked)
-    and any statement in unchecked { is_behind(steps, statement, value.step) }
+spec fn is_value_of(value: Leftover, traces: [Trace]) -> Bool {
+  value.trace < traces.size
+    and is_first_leftover(traces[value.trace].steps, value.location, value.step)
+}
+
+spec fn are_counted(values: [Leftover], tally: Tally) -> Bool {
+  every value in values { tally.counts(value.trace, value.step) }
 }
 
 spec fn wins_tie(a: Leftover, b: Leftover) -> Bool {
   a.trace < b.trace or (a.trace == b.trace and a.step > b.step)
 }
 
-// Whether these values stand for all the useful leftovers of the first `count` traces.
-spec fn are_values_of(values: [Leftover], traces: [Trace], unchecked: [Text], count: Int) -> Bool {
+// Whether these values stand for all the leftovers of the first `count` traces.
+spec fn are_values_of(values: [Leftover], traces: [Trace], count: Int) -> Bool {
   (every at, value in values {
     value.trace < count
-      and is_value_of(value, traces, unchecked)
+      and is_value_of(value, traces)
       and every before in 0..at { wins_tie(values[before], value) }
   })
     and every index, trace in traces {
       every at in 0..trace.steps.size {
-        every statement in unchecked {
-          if index < count
-              and leaves_value(trace.steps, at)
-              and is_behind(trace.steps, statement, at) {
-            any value in values {
-              value.trace == index and stands_for(trace.steps, value.step, at)
-            }
+        if index < count and leaves_value(trace.steps, at) {
+          any value in values {
+            value.trace == index and stands_for(trace.steps, value.step, at)
           }
         }
       }
@@ -66,13 +62,6 @@ spec fn are_candidates(
 
 spec fn total_gain(candidates: [Candidate]) -> Int { candidates.sum(each => each.gain) }
 
-// Whether just the statements that these suggestions cover are marked.
-spec fn has_promised(covered: [u64], unchecked: [Text], suggestions: [Suggestion]) -> Bool {
-  unchecked.size <= covered.size * block_size and every number, statement in unchecked {
-    is_covered(covered, number) == is_promised(suggestions, statement)
-  }
-}
-
 spec fn is_suggestion_of(
   suggestion: Suggestion,
   value: Leftover,
@@ -85,57 +74,6 @@ spec fn is_suggestion_of(
     and suggestion.written_by.step == value.step
     and suggestion.location == value.location
     and suggestion.covers == would_cover(traces[value.trace].steps, value.step, unchecked, earlier)
-}
-
-// Whether these numbers are the positions of these statements in `unchecked`.
-spec fn are_numbers_of(numbers: [Int], statements: [Text], unchecked: [Text]) -> Bool {
-  numbers.size == statements.size and every at, number in numbers {
-    0 <= number < unchecked.size and unchecked[number] == statements[at]
-  }
-}
-
-proof fn filters_agree(
-  unchecked: [Text],
-  end: Int,
-  by_number: fn(Int) -> Bool,
-  by_name: fn(Text) -> Bool,
-) {
-  require end >= 0 and every number in 0..end {
-    by_number(number) == (number < unchecked.size and by_name(unchecked[number]))
-  }
-
-  claim are_numbers_of(
-    range_list(0, end).filter(by_number),
-    unchecked[..min(end, unchecked.size)].filter(by_name),
-    unchecked,
-  )
-  decreases end
-
-  if end > 0 { filters_agree(unchecked, end - 1, by_number, by_name) }
-}
-
-proof fn new_numbers_are_gain(
-  value: Leftover,
-  traces: [Trace],
-  unchecked: [Text],
-  covered: [u64],
-  earlier: [Suggestion],
-) {
-  require is_value_of(value, traces, unchecked) and has_promised(covered, unchecked, earlier)
-  claim are_in_blocks(value.behind, covered.size)
-  claim are_numbers_of(
-    new_numbers(value.behind, covered),
-    would_cover(traces[value.trace].steps, value.step, unchecked, earlier),
-    unchecked,
-  )
-
-  steps = traces[value.trace].steps
-  filters_agree(
-    unchecked,
-    covered.size * block_size,
-    number => is_new(value.behind, covered, number),
-    statement => is_behind(steps, statement, value.step) and not is_promised(earlier, statement),
-  )
 }
 
 // A suggestion adds to no value's gain, and leaves its own value none.
@@ -205,7 +143,7 @@ proof fn value_stands_in(
   index: Int,
   at: Int,
 ) {
-  require are_values_of(values, traces, unchecked, traces.size)
+  require are_values_of(values, traces, traces.size)
   require 0 <= index < traces.size and leaves_value(traces[index].steps, at)
 
   spec count = would_cover(traces[index].steps, at, unchecked, earlier).size
@@ -234,7 +172,7 @@ proof fn best_candidate_is_best(
   unchecked: [Text],
   earlier: [Suggestion],
 ) {
-  require are_values_of(values, traces, unchecked, traces.size)
+  require are_values_of(values, traces, traces.size)
   require are_candidates(rest + [best], values, traces, unchecked, earlier)
   require every other in rest { not is_better(other, best) }
   require best.index < values.size
@@ -264,7 +202,7 @@ proof fn no_gain_is_exhaustive(
   unchecked: [Text],
   suggestions: [Suggestion],
 ) {
-  require are_values_of(values, traces, unchecked, traces.size)
+  require are_values_of(values, traces, traces.size)
   require are_candidates([], values, traces, unchecked, suggestions)
   claim are_exhaustive(suggestions, traces, unchecked)
 
