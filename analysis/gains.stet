@@ -114,16 +114,8 @@ pub fn Gains.new(
     pending: Pending.new(steps.size),
   }
 
+  proof runs_are_counted(gains.graph, steps, unchecked.keys(), statements)
   gains.adjust(steps, statements, 1)
-  prove every at, wanted in gains.graph.is_wanted {
-    if wanted {
-      count_behind(steps, statements, at) == count_behind(steps, unchecked.keys(), at)
-    }
-  } by {
-    what_is_behind_has_runs(gains.graph, steps, unchecked.keys(), at)
-    counts_add(steps, unchecked.keys(), statements, [], at)
-  }
-
   gains
 }
 
@@ -183,7 +175,10 @@ pub fn Gains.search(
 ) -> Set<Text> {
   proved require @is_of(steps, remaining) and start < steps.size and @graph.is_wanted[start]
   claim identical(@graph, old @graph) and @counts == old @counts and @pending.is_idle(steps.size)
-  claim every statement in result { is_behind(steps, statement, start) }
+  claim every statement: Text {
+    if result.has(statement) { is_behind(steps, statement, start) }
+  }
+
   claim every statement: Text {
     if remaining.has(statement) and is_behind(steps, statement, start) { result.has(statement) }
   }
@@ -255,9 +250,7 @@ fn queue_sources(edit pending: Pending, sources: [Size], counts: [Int], start: S
   claim pending.words.size == counts.size
   claim are_queued(pending.words, old pending.words, sources, counts, start)
 
-  for done, source in sources {
-    invariant are_queued(pending.words, old pending.words, sources[..done], counts, start)
-
+  for source in sources {
     if counts[source] > 0 { pending.add(start - source, 1) }
   }
 }
@@ -288,7 +281,6 @@ pub fn Gains.adjust(edit self, steps: [Step], statements: [Text], sign: Int) {
   claim is_adjusted(@counts, old @counts, steps, @graph.is_wanted, statements, sign, steps.size)
 
   for batch in 0..statements.size.ceil_div(word_size) {
-    invariant @pending.is_idle(steps.size)
     invariant is_adjusted(
       @counts,
       old @counts,
@@ -303,11 +295,6 @@ pub fn Gains.adjust(edit self, steps: [Step], statements: [Text], sign: Int) {
     end = min(first + word_size, statements.size)
     seed(edit @pending, @graph, steps, statements[first..end])
     spread(edit @counts, edit @pending, @graph, steps, statements[first..end], sign)
-    prove every at in 0..steps.size {
-      count_behind(steps, statements[..end], at)
-        == count_behind(steps, statements[..first], at)
-          + count_behind(steps, statements[first..end], at)
-    }
   }
 }
 
@@ -336,7 +323,6 @@ fn seed(edit pending: Pending, graph: Graph, steps: [Step], batch: [Text]) {
   for bit, statement in batch {
     invariant is_frontier(pending.words, steps, graph.is_wanted, batch[..bit], 0)
 
-    proof single_bit(bit)
     add_to_each(edit pending, graph.runs[statement], u64(1) << bit)
   }
 }

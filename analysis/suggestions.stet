@@ -62,7 +62,6 @@ pub fn choose(traces: [Trace], unchecked: [Text]) -> List<Suggestion> {
     // The suggestions so far are right, and the tally has covered just what they promised.
     invariant are_best_in_turn(suggestions, traces, unchecked)
     invariant tally.is_of(traces) and tally.follows(unchecked, suggestions)
-    invariant are_counted(values, tally)
     invariant passes_left >= total_gain(candidates.items())
     decreases passes_left
 
@@ -75,7 +74,6 @@ pub fn choose(traces: [Trace], unchecked: [Text]) -> List<Suggestion> {
     value = values[best.index]
     proof count_is_gain(tally, traces, unchecked, suggestions, value.trace, value.step)
     gain = tally.gain(value.trace, value.step)
-    prove gain <= best.gain and passes_left + 1 >= total_gain(rest) + best.gain
     if gain == best.gain {
       suggestion = suggest(value, traces, edit tally, proof_only(suggestions))
       proof best_candidate_is_best(suggestion, best, rest, values, traces, unchecked, suggestions)
@@ -113,9 +111,7 @@ fn all_leftovers(traces: [Trace], edit tally: Tally) -> List<Leftover> {
   var values = List<Leftover>()
   for index, trace in traces {
     invariant are_values_of(values, traces, index)
-    invariant are_counted(values, tally)
     invariant tally.gains.size == index and tally.is_of(traces) and tally.covered.is_empty()
-    invariant identical(tally.unchecked, old tally.unchecked)
 
     found = dependencies.find(trace.steps)
     var is_wanted = List.filled(trace.steps.size, false)

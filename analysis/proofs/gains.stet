@@ -2,11 +2,6 @@
 
 part of gains
 
-proof fn single_bit(position: Int) {
-  require 0 <= position < 64
-  claim every bit in 0..64 { has_bit(u64(1) << position, bit) == (bit == position) }
-}
-
 // Whether a step is a run of this statement, or gets it straight from a step before `done`.
 spec fn arrives(steps: [Step], statement: Text, at: Int, done: Int) -> Bool {
   0 <= at < steps.size
@@ -112,16 +107,18 @@ proof fn what_is_behind_has_runs(graph: Graph, steps: [Step], unchecked: [Text],
   require graph.is_of(steps)
     and has_runs_of(graph.runs, steps, graph.is_wanted, unchecked, steps.size)
   require 0 <= at < steps.size and graph.is_wanted[at]
-  claim every statement in unchecked {
-    if is_behind(steps, statement, at) { graph.runs.has(statement) }
+  claim every statement: Text {
+    if unchecked.has(statement) and is_behind(steps, statement, at) { graph.runs.has(statement) }
   }
 
   decreases at
 
   prove every earlier in 0..at {
     if depends_on(steps, at, earlier) {
-      every statement in unchecked {
-        if is_behind(steps, statement, earlier) { graph.runs.has(statement) }
+      every statement: Text {
+        if unchecked.has(statement) and is_behind(steps, statement, earlier) {
+          graph.runs.has(statement)
+        }
       }
     }
   } by {
@@ -142,10 +139,41 @@ proof fn counts_add(steps: [Step], whole: [Text], a: [Text], b: [Text], at: Int)
   claim count_behind(steps, whole, at) == count_behind(steps, a, at) + count_behind(steps, b, at)
 
   all = whole.filter(statement => is_behind(steps, statement, at))
-  parts = a.filter(statement => is_behind(steps, statement, at))
-    + b.filter(statement => is_behind(steps, statement, at))
+  left = a.filter(statement => is_behind(steps, statement, at))
+  right = b.filter(statement => is_behind(steps, statement, at))
+  sizes_add(all, left, right)
+}
+
+proof fn sizes_add(all: [Text], left: [Text], right: [Text]) {
+  require has_no_repeats(all) and has_no_repeats(left) and has_no_repeats(right)
+  require every statement: Text {
+    all.has(statement) == (left.has(statement) or right.has(statement))
+      and not (left.has(statement) and right.has(statement))
+  }
+
+  claim all.size == left.size + right.size
+
+  parts = left + right
   pigeonhole(all, statement => statement, parts)
   pigeonhole(parts, statement => statement, all)
+}
+
+proof fn runs_are_counted(graph: Graph, steps: [Step], unchecked: [Text], ran: [Text]) {
+  require graph.is_of(steps)
+    and has_runs_of(graph.runs, steps, graph.is_wanted, unchecked, steps.size)
+  require has_no_repeats(unchecked) and has_no_repeats(ran)
+  require every statement: Text {
+    ran.has(statement) == (graph.runs.has(statement) and unchecked.has(statement))
+  }
+
+  claim every at, wanted in graph.is_wanted {
+    if wanted {
+      count_behind(steps, ran, at) == count_behind(steps, unchecked, at)
+    }
+  } by {
+    what_is_behind_has_runs(graph, steps, unchecked, at)
+    counts_add(steps, unchecked, ran, [], at)
+  }
 }
 
 // The counts are right for the statements that are left, once a trace's share of the others has
@@ -232,14 +260,4 @@ proof fn visit_passes_on(
   }
 
   claim is_passed_on(before, after, steps, statement, remains, start, start - distance)
-
-  prove every source in inputs.sources {
-    if remains and is_behind(steps, statement, source) {
-      after[start - source] != 0 and is_to_come(after, steps, statement, start)
-    }
-  }
-
-  prove every other, word in before {
-    if other != distance and word != 0 { after[other] != 0 }
-  }
 }

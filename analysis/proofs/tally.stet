@@ -45,7 +45,6 @@ proof fn sorted_numbers_are_in_order(numbers: [Int], statements: Set<Text>, unch
   all = range_list(0, unchecked.size)
   chosen = all.filter(number => numbers.has(number))
   prove every number in numbers { all[number] == number }
-  prove every number in numbers { chosen.has(number) }
   same_members_sorted(numbers, chosen, (a, b) => a < b)
   filters_agree(
     unchecked,
@@ -76,12 +75,6 @@ proof fn shares_have_runs(
   prove every index, share in shares {
     has_share(shares, index, share.keys()[0])
       and every statement in share { has_share(shares, index, statement) }
-  }
-
-  prove every index, _ in gains {
-    every statement: Text {
-      share_of(shares, index).has(statement) == has_share(shares, index, statement)
-    }
   }
 }
 
