@@ -56,7 +56,7 @@ test "a suggestion names its test, and counts nothing that another test checks" 
   expect report.suggestions() == [Suggestion { location: "result", written_by, covers: ["b"] }]
 }
 
-test "a history can end on either side of a block's edge" {
+test "a history can end on either side of a batch of 64 statements" {
   names = List.filled_by(each(63, 64, 65, 128, 129), n => "s{n}")
   expect advice(names.map(name => run(name, "x", "x"))) == ["x: {names.join(" ")}"]
 }
@@ -66,7 +66,7 @@ test "the suggestions are the model's" (seed: u64) {
   expect analyze(traces).suggestions() == model.suggestions(traces)
 }
 
-test "the suggestions are the model's when there are several blocks of statements" {
+test "the suggestions are the model's when there are several batches of statements" {
   traces = random_suite(u64(each(0..12)), max_steps: 250, statements: 400)
   expect analyze(traces).suggestions() == model.suggestions(traces)
 }
@@ -89,20 +89,20 @@ test "asserting each suggestion in turn checks just what it promised" (seed: u64
   expect_promises_kept(random_suite(seed))
 }
 
-// The first test numbers 200 statements, which fill more than three blocks, and leaves no value.
-// The others then run them in any order.
-fn suite_of_several_blocks(seed: u64) -> List<Trace> {
+// The first test puts 200 statements in order, and leaves no value. The others then run them in any
+// order.
+fn suite_of_many_statements(seed: u64) -> List<Trace> {
   numbering = Trace { name: "numbering", steps: List.filled_by(200, n => run("s{n}")) }
   [numbering] + random_suite(seed, max_steps: 60, statements: 200)
 }
 
-test "suggestions keep their promises when there are several blocks of statements" (seed: u64) {
-  traces = suite_of_several_blocks(seed)
+test "suggestions keep their promises when tests share many statements" (seed: u64) {
+  traces = suite_of_many_statements(seed)
   expect analyze(traces).suggestions() == model.suggestions(traces)
   expect_promises_kept(traces)
 }
 
-test "statements that have the same bit in different blocks aren't confused" {
+test "a suggestion lists statements in the order that they first ran" {
   expect advice(
     List.filled_by(130, n => run("s{n}")) + [
       run("s129", writes: "x"),
