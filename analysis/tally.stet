@@ -171,8 +171,8 @@ pub spec fn Tally.is_same_suite(self, other: Tally) -> Bool {
   identical(@unchecked, other.unchecked) and have_same_graphs(@gains, other.gains)
 }
 
-spec fn share_of(shares: Map<Size, Set<Text>>, index: Size) -> [Text] {
-  if shares.get(index) is some(share) { share.keys() } else { [] }
+spec fn share_of(shares: Map<Size, Set<Text>>, index: Size) -> Set<Text> {
+  shares.get(index) else Set<Text>()
 }
 
 // Groups statements by the traces whose counts include them.
@@ -229,13 +229,13 @@ fn subtract(edit gains: List<Gains>, traces: [Trace], shares: Map<Size, Set<Text
   }
 
   claim have_same_graphs(gains, old gains) and every index, each in gains {
-    is_subtracted(each, (old gains)[index], traces[index].steps, share_of(shares, index))
+    is_subtracted(each, (old gains)[index], traces[index].steps, share_of(shares, index).keys())
   }
 
   for index, share in shares {
     invariant have_same_graphs(gains, old gains) and every other, each in gains {
       if shares.has(other) and not _rest.has(other) {
-        is_subtracted(each, (old gains)[other], traces[other].steps, share_of(shares, other))
+        is_subtracted(each, (old gains)[other], traces[other].steps, share_of(shares, other).keys())
       } else {
         identical(each, (old gains)[other])
       }

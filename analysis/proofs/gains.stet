@@ -107,18 +107,16 @@ proof fn what_is_behind_has_runs(graph: Graph, steps: [Step], unchecked: [Text],
   require graph.is_of(steps)
     and has_runs_of(graph.runs, steps, graph.is_wanted, unchecked, steps.size)
   require 0 <= at < steps.size and graph.is_wanted[at]
-  claim every statement: Text {
-    if unchecked.has(statement) and is_behind(steps, statement, at) { graph.runs.has(statement) }
+  claim every statement in unchecked {
+    if is_behind(steps, statement, at) { graph.runs.has(statement) }
   }
 
   decreases at
 
   prove every earlier in 0..at {
     if depends_on(steps, at, earlier) {
-      every statement: Text {
-        if unchecked.has(statement) and is_behind(steps, statement, earlier) {
-          graph.runs.has(statement)
-        }
+      every statement in unchecked {
+        if is_behind(steps, statement, earlier) { graph.runs.has(statement) }
       }
     }
   } by {
@@ -129,31 +127,17 @@ proof fn what_is_behind_has_runs(graph: Graph, steps: [Step], unchecked: [Text],
 // If two lists share out the statements of another that are behind a step, their counts add up.
 proof fn counts_add(steps: [Step], whole: [Text], a: [Text], b: [Text], at: Int) {
   require has_no_repeats(whole) and has_no_repeats(a) and has_no_repeats(b)
-  require every statement: Text {
-    if is_behind(steps, statement, at) {
-      whole.has(statement) == (a.has(statement) or b.has(statement))
-        and not (a.has(statement) and b.has(statement))
-    }
+  require every statement in a { whole.has(statement) and not b.has(statement) }
+  require every statement in b { whole.has(statement) }
+  require every statement in whole {
+    if is_behind(steps, statement, at) { a.has(statement) or b.has(statement) }
   }
 
   claim count_behind(steps, whole, at) == count_behind(steps, a, at) + count_behind(steps, b, at)
 
   all = whole.filter(statement => is_behind(steps, statement, at))
-  left = a.filter(statement => is_behind(steps, statement, at))
-  right = b.filter(statement => is_behind(steps, statement, at))
-  sizes_add(all, left, right)
-}
-
-proof fn sizes_add(all: [Text], left: [Text], right: [Text]) {
-  require has_no_repeats(all) and has_no_repeats(left) and has_no_repeats(right)
-  require every statement: Text {
-    all.has(statement) == (left.has(statement) or right.has(statement))
-      and not (left.has(statement) and right.has(statement))
-  }
-
-  claim all.size == left.size + right.size
-
-  parts = left + right
+  parts = (a + b).filter(statement => is_behind(steps, statement, at))
+  prove has_no_repeats(a + b)
   pigeonhole(all, statement => statement, parts)
   pigeonhole(parts, statement => statement, all)
 }
@@ -162,8 +146,9 @@ proof fn runs_are_counted(graph: Graph, steps: [Step], unchecked: [Text], ran: [
   require graph.is_of(steps)
     and has_runs_of(graph.runs, steps, graph.is_wanted, unchecked, steps.size)
   require has_no_repeats(unchecked) and has_no_repeats(ran)
-  require every statement: Text {
-    ran.has(statement) == (graph.runs.has(statement) and unchecked.has(statement))
+  require every statement in ran { unchecked.has(statement) }
+  require every statement in unchecked {
+    if graph.runs.has(statement) { ran.has(statement) }
   }
 
   claim every at, wanted in graph.is_wanted {
@@ -182,7 +167,7 @@ pub proof fn rest_is_counted(
   before: Gains,
   after: Gains,
   steps: [Step],
-  share: [Text],
+  share: Set<Text>,
   remaining: [Text],
   rest: [Text],
 ) {
@@ -194,15 +179,15 @@ pub proof fn rest_is_counted(
     before.counts,
     steps,
     before.graph.is_wanted,
-    share,
+    share.keys(),
     -1,
     steps.size,
   )
-  require has_no_repeats(share) and has_no_repeats(remaining) and has_no_repeats(rest)
+  require has_no_repeats(remaining) and has_no_repeats(rest)
   require every statement in rest { remaining.has(statement) }
-  require every statement: Text {
-    share.has(statement)
-      == (before.graph.runs.has(statement) and remaining.has(statement) and not rest.has(statement))
+  require every statement in share.keys() { remaining.has(statement) and not rest.has(statement) }
+  require every statement in remaining {
+    if before.graph.runs.has(statement) { share.has(statement) or rest.has(statement) }
   }
 
   claim after.is_of(steps, rest)
@@ -210,11 +195,11 @@ pub proof fn rest_is_counted(
   prove every at, wanted in before.graph.is_wanted {
     if wanted {
       count_behind(steps, remaining, at)
-        == count_behind(steps, share, at) + count_behind(steps, rest, at)
+        == count_behind(steps, share.keys(), at) + count_behind(steps, rest, at)
     }
   } by {
     what_is_behind_has_runs(before.graph, steps, remaining, at)
-    counts_add(steps, remaining, share, rest, at)
+    counts_add(steps, remaining, share.keys(), rest, at)
   }
 }
 

@@ -60,13 +60,14 @@ proof fn shares_have_runs(
   tests: Map<Text, List<Size>>,
   gains: [Gains],
 ) {
+  require gains.size <= Size.max_items()
   require are_shares(shares, statements, tests) and are_tests_of(tests, gains)
   claim every index, share in shares {
     index < gains.size and every statement in share { gains[index].graph.runs.has(statement) }
   }
 
   claim every index, each in gains {
-    has_no_repeats(share_of(shares, index)) and every statement: Text {
+    every statement: Text {
       share_of(shares, index).has(statement)
         == (statements.has(statement) and each.graph.runs.has(statement))
     }
