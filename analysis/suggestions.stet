@@ -59,8 +59,10 @@ pub fn choose(traces: [Trace], unchecked: [Text]) -> List<Suggestion> {
     invariant is_heap(candidates.items(), is_better)
     invariant are_candidates(candidates.items(), values, traces, unchecked, suggestions)
 
-    // The suggestions so far are right, and the tally has covered just what they promised.
+    // The suggestions so far are right.
     invariant are_best_in_turn(suggestions, traces, unchecked)
+
+    // The tally has covered just what they promised.
     invariant tally.is_of(traces) and tally.follows(unchecked, suggestions)
     invariant passes_left >= total_gain(candidates.items())
     decreases passes_left

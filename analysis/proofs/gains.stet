@@ -137,7 +137,6 @@ proof fn counts_add(steps: [Step], whole: [Text], a: [Text], b: [Text], at: Int)
 
   all = whole.filter(statement => is_behind(steps, statement, at))
   parts = (a + b).filter(statement => is_behind(steps, statement, at))
-  prove has_no_repeats(a + b)
   pigeonhole(all, statement => statement, parts)
   pigeonhole(parts, statement => statement, all)
 }
