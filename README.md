@@ -69,7 +69,7 @@ It knows only what the traces say. A statement that matters because of what it s
 
 ## What's proved
 
-These hold for any traces. The terms are defined in analysis/meaning.stet, and the rules that compare two analyses are in proved.stet.
+These hold for any traces. The terms are defined in analysis/meaning.stet and at the top of analysis/constants.stet, and the rules that compare two analyses are in proved.stet.
 
 - `analyze`, `chain`, `suggestions` and `summary` always end, and never panic, unless memory runs out.
 - Traces are refused exactly when a branch isn't an earlier step, and `BadBranch` names the first such branch.
@@ -86,8 +86,12 @@ The release of a project that adds the package repeats the proofs that rule out 
 
 ## What's only tested
 
-The summary's text, reading traces from JSON and the demo have example tests. The demo has one index that's checked at run time.
+The summary's text and its escapes, reading traces from JSON and the demo have example tests. The demo has one index that's checked at run time.
 
 The lists, the chains' lengths and starts, the constant assertions and the suggestions are also compared with a slow model on random suites, in case a definition in analysis/meaning.stet is wrong.
 
-Speed and memory are only measured. test/large.stet runs traces of a million steps, which take half a second to analyze. `suggestions()` and `summary()` also make a pass over a trace for each 64 unchecked statements, and keep those that are behind each leftover. With 10,000 of them behind each of 100,000 leftovers, the whole run takes about 2 seconds and 730 MB.
+Speed and memory are only tested and measured. A million steps take half a second to analyze.
+
+`suggestions()` and `summary()` need memory in proportion to the traces, which is a few hundred bytes a step and about a kilobyte a test. test/growth.stet holds suites of many shapes to 1,000 bytes a step. Their time can grow faster, since each 64 unchecked statements make two passes over the steps that they reach. With 10,000 of them behind each of a million steps, as in test/large.stet, that takes about 5 seconds.
+
+slow/caller.sh releases the example above in a project of its own. The gate doesn't run it, so run it after you change a proof.
