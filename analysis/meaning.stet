@@ -170,6 +170,23 @@ pub spec fn is_earlier(a: Run, b: Run) -> Bool {
   a.trace < b.trace or (a.trace == b.trace and a.step < b.step)
 }
 
+// Whether a pattern from byte `from` on matches all of a name from byte `at` on. In UTF-8, no
+// character starts inside another, so matching bytes is the same as matching characters.
+pub spec fn fits(pattern: [u8], name: [u8], from: Int, at: Int) -> Bool {
+  decreases pattern.size - from
+
+  if not 0 <= from < pattern.size { return at == name.size }
+  if pattern[from] == '*' {
+    any next in at..name.size + 1 { fits(pattern, name, from + 1, next) }
+  } else {
+    0 <= at < name.size and name[at] == pattern[from] and fits(pattern, name, from + 1, at + 1)
+  }
+}
+
+pub spec fn fits_any(patterns: [Text], name: Text) -> Bool {
+  any pattern in patterns { fits(pattern, name, 0, 0) }
+}
+
 // Whether a location still holds this step's value when its test ends.
 pub spec fn is_leftover(steps: [Step], location: Text, at: Int) -> Bool {
   is_latest_write(steps, location, at, steps.size)
