@@ -5,12 +5,12 @@
 part proofs/asserting
 
 import ./analysis/meaning {
-  are_best_in_turn, branches_point_back, checks, depends_on, has_bearing, is_behind, is_best,
-  is_checked, is_executed, is_latest_write, is_leftover, is_promised, is_run_of, leaves_value,
-  would_cover,
+  are_best_in_turn, branches_point_back, checks, depends_on, fits_any, has_bearing, is_behind,
+  is_best, is_checked, is_executed, is_latest_write, is_leftover, is_promised, is_run_of,
+  leaves_value, would_cover,
 }
 import ./analysis/proofs/counting { count_is_at_most }
-import ./unchecked { Step, Suggestion, Trace, analyze }
+import ./unchecked { Settings, Step, Suggestion, Trace, analyze }
 
 // Where a step ends up when another is inserted at `gap`.
 spec fn moved(at: Int, gap: Int) -> Int {
@@ -53,10 +53,11 @@ pub proof fn adding_an_assertion_loses_nothing(
   before: List<Trace>,
   after: List<Trace>,
   gaps: [Int],
+  settings: Settings,
 ) {
   require gaps.size == before.size and before.size <= after.size
   require every index, trace in before { is_extended(trace.steps, after[index].steps, gaps[index]) }
-  claim if analyze(before) returns first and analyze(after) returns second {
+  claim if analyze(before, settings) returns first and analyze(after, settings) returns second {
     every statement in first.checked { second.checked.has(statement) }
   }
 
@@ -176,10 +177,15 @@ pub spec fn tries_another(
 }
 
 // If I assert the first few suggestions and analyze again, I gain just what they promised.
-pub proof fn suggestions_keep_their_promises(before: List<Trace>, after: List<Trace>, count: Size) {
-  claim if analyze(before) returns first
+pub proof fn suggestions_keep_their_promises(
+  before: List<Trace>,
+  after: List<Trace>,
+  count: Size,
+  settings: Settings,
+) {
+  claim if analyze(before, settings) returns first
       and first.suggestions() returns all
-      and analyze(after) returns second {
+      and analyze(after, settings) returns second {
     if count <= all.size and follows(before, after, all[..count]) {
       every statement: Text {
         second.checked.has(statement)
@@ -188,34 +194,42 @@ pub proof fn suggestions_keep_their_promises(before: List<Trace>, after: List<Tr
     }
   }
 
-  if analyze(before) returns first and first.suggestions() returns all {
+  if analyze(before, settings) returns first and first.suggestions() returns all {
     if count <= all.size and follows(before, after, all[..count]) {
-      following_checks_what_was_promised(before, after, first.unchecked, all[..count])
+      following_checks_what_was_promised(
+        before,
+        after,
+        first.unchecked,
+        all[..count],
+        settings.hidden,
+      )
     }
   }
 }
 
-// If I assert any other location in place of the next suggestion, I gain no more than that
-// promised. If there's no next one, I gain nothing.
+// If I assert any other location that isn't hidden in place of the next suggestion, I gain no more
+// than that promised. If there's no next one, I gain nothing.
 pub proof fn no_other_value_covers_more(
   before: List<Trace>,
   after: List<Trace>,
   count: Size,
   test_index: Size,
   other: Text,
+  settings: Settings,
 ) {
-  claim if analyze(before) returns first
+  require not fits_any(settings.hidden, other)
+  claim if analyze(before, settings) returns first
       and first.suggestions() returns all
-      and analyze(after) returns second {
+      and analyze(after, settings) returns second {
     if count <= all.size and tries_another(before, after, all[..count], test_index, other) {
       gained(first.unchecked, second.checked, all[..count])
         <= if count < all.size { all[count].covers.size } else { 0 }
     }
   }
 
-  if analyze(before) returns first
+  if analyze(before, settings) returns first
       and first.suggestions() returns all
-      and analyze(after) returns second {
+      and analyze(after, settings) returns second {
     if count <= all.size and tries_another(before, after, all[..count], test_index, other) {
       another_gains_what_it_would_cover(
         before,
@@ -225,6 +239,7 @@ pub proof fn no_other_value_covers_more(
         all[..count],
         test_index,
         other,
+        settings.hidden,
       )
     }
   }

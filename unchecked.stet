@@ -15,17 +15,20 @@ import ./analysis/meaning {
   are_best_in_turn, are_exhaustive, branches_point_back, has_no_repeats, is_as_good, is_chain,
   is_checked, is_executed, is_first_bad_branch, is_in_running_order,
 }
+import ./analysis/settings as configuring
 import ./analysis/suggestions as choosing
 import ./analysis/trace as recording
 
 pub type Step = recording.Step
 pub type Trace = recording.Trace
 pub type Run = recording.Run
+pub type Settings = configuring.Settings
 pub type Suggestion = choosing.Suggestion
 pub type BadBranch = recording.BadBranch
 
 pub type Report {
   pub readonly traces: List<Trace>,
+  pub readonly settings: Settings,
 
   // Each statement of the program that ran is in one of these, in the order that they first ran.
   pub readonly checked: List<Text>,
@@ -43,12 +46,16 @@ pub type Report {
   claim are_constant_assertions(@constant_assertions, @traces, @traces.size)
 
 // Analyzes one test, or a whole suite. A statement is checked if any of the tests checks it.
-pub fn analyze(take traces: List<Trace>) -> Report fails BadBranch {
+pub fn analyze(take traces: List<Trace>, take settings: Settings = Settings {}) -> Report
+    fails BadBranch {
   claim never panics
   claim terminates
   claim succeeds == every trace in old traces { branches_point_back(trace.steps) }
   claim if fails BadBranch(bad) { is_first_bad_branch(bad, old traces) }
-  claim if succeeds { result.traces == old traces }
+  claim if succeeds {
+    result.traces == old traces and result.settings == old settings
+  }
+
   claim if succeeds {
     every statement: Text {
       result.checked.has(statement) == is_checked(old traces, statement)
@@ -94,7 +101,7 @@ pub fn analyze(take traces: List<Trace>) -> Report fails BadBranch {
   executed = coverage.executed.keys()
   checked = executed.filter(statement => coverage.checked.has(statement))
   unchecked = executed.filter(statement => not coverage.checked.has(statement))
-  Report { traces, checked, unchecked, constant_assertions, coverage }
+  Report { traces, settings, checked, unchecked, constant_assertions, coverage }
 }
 
 // Returns a shortest chain of steps from a run of this statement to an assertion, in which each
@@ -117,14 +124,15 @@ pub fn Report.chain(self, statement: Str) -> List<Run>? {
 
 // Works out which leftover values to assert. The first covers the most unchecked statements, each
 // later one covers the most of those that remain, and together they cover all that leftovers can.
-// A tie goes to the earlier test, and then to the value that was written later.
+// A tie goes to the earlier test, and then to the value that was written later. Hidden locations
+// are left out.
 pub fn Report.suggestions(self) -> List<Suggestion> {
   claim never panics
   claim terminates
-  claim are_best_in_turn(result, @traces, @unchecked)
-  claim are_exhaustive(result, @traces, @unchecked)
+  claim are_best_in_turn(result, @traces, @unchecked, @settings.hidden)
+  claim are_exhaustive(result, @traces, @unchecked, @settings.hidden)
 
-  choosing.choose(@traces, @unchecked)
+  choosing.choose(@traces, @unchecked, @settings.hidden)
 }
 
 // Describes the unchecked statements, the constant assertions and the suggestions, for a person to

@@ -2,16 +2,22 @@
 
 import ./dependencies { Dependencies, are_inputs_of, are_last_writers }
 import ./meaning { depends_on, is_behind, is_first_leftover, leaves_value }
+import ./patterns { matches_any }
 import ./trace { Step }
 
 // A value that a location still holds when its test ends. `step` is the one that wrote it.
 pub data Leftover { trace: Size, step: Size, location: Text }
 
 // Whether these are leftovers of this trace, latest first.
-pub spec fn are_leftovers_of(leftovers: [Leftover], trace: Int, steps: [Step]) -> Bool {
+pub spec fn are_leftovers_of(
+  leftovers: [Leftover],
+  trace: Int,
+  steps: [Step],
+  hidden: [Text],
+) -> Bool {
   every at, each in leftovers {
     each.trace == trace
-      and is_first_leftover(steps, each.location, each.step)
+      and is_first_leftover(steps, each.location, each.step, hidden)
       and every before in 0..at { leftovers[before].step > each.step }
   }
 }
@@ -39,27 +45,28 @@ pub spec fn is_closed(is_wanted: [Bool], steps: [Step], from: Int) -> Bool {
   }
 }
 
-// Returns a trace's leftover values, latest first, and marks them and all that they depend on as
-// wanted. A value is left out if it fed another leftover, since checking that covers at least as
-// much.
+// Returns a trace's leftover values that aren't hidden, latest first, and marks them and all that
+// they depend on as wanted. A value is left out if it fed another of them, since checking that
+// covers at least as much.
 pub fn find(
   trace: Size,
   steps: [Step],
   found: Dependencies,
+  hidden: [Text],
   edit is_wanted: List<Bool>,
 ) -> List<Leftover> {
   proved require are_inputs_of(found.inputs, steps)
   proved require are_last_writers(found.last_writers, steps, steps.size)
   proved require is_wanted.size == steps.size and every wanted in is_wanted { not wanted }
-  claim are_leftovers_of(result, trace, steps) and is_closed(is_wanted, steps, 0)
+  claim are_leftovers_of(result, trace, steps, hidden) and is_closed(is_wanted, steps, 0)
   claim every each in result { is_wanted[each.step] }
   claim every at in 0..steps.size {
-    if leaves_value(steps, at) { is_stood_for(result, steps, at) }
+    if leaves_value(steps, at, hidden) { is_stood_for(result, steps, at) }
   }
 
   var leftovers = List<Leftover>()
   for at in reverse 0..steps.size {
-    invariant are_leftovers_of(leftovers, trace, steps) and is_closed(is_wanted, steps, at)
+    invariant are_leftovers_of(leftovers, trace, steps, hidden) and is_closed(is_wanted, steps, at)
     invariant every each in leftovers { each.step >= at and is_wanted[each.step] }
 
     invariant every step, wanted in is_wanted {
@@ -67,12 +74,12 @@ pub fn find(
     }
 
     invariant every done in at..steps.size {
-      if leaves_value(steps, done) { is_wanted[done] }
+      if leaves_value(steps, done, hidden) { is_wanted[done] }
     }
 
     if not is_wanted[at] {
-      location = steps[at].writes.first_where(each => found.last_writers[each] == at) else continue
-      leftovers.push(Leftover { trace, step: at, location })
+      position = find_visible(steps, at, found.last_writers, hidden) else continue
+      leftovers.push(Leftover { trace, step: at, location: steps[at].writes[position] })
       is_wanted[at] = true
     }
 
@@ -82,6 +89,23 @@ pub fn find(
   }
 
   leftovers
+}
+
+// Returns the position of the first of a step's writes that's left over and isn't hidden.
+pub fn find_visible(
+  steps: [Step],
+  at: Size,
+  last_writers: Map<Text, Size>,
+  hidden: [Text],
+) -> Size? {
+  proved require at < steps.size and are_last_writers(last_writers, steps, steps.size)
+  claim (result is not none) == leaves_value(steps, at, hidden)
+  claim if result is some(position) {
+    position < steps[at].writes.size
+      and is_first_leftover(steps, steps[at].writes[position], at, hidden)
+  }
+
+  steps[at].writes.find_where(each => last_writers[each] == at and not matches_any(hidden, each))
 }
 
 fn want(edit is_wanted: List<Bool>, sources: [Size]) {

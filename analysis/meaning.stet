@@ -192,15 +192,21 @@ pub spec fn is_leftover(steps: [Step], location: Text, at: Int) -> Bool {
   is_latest_write(steps, location, at, steps.size)
 }
 
-pub spec fn leaves_value(steps: [Step], at: Int) -> Bool {
-  0 <= at < steps.size and any location in steps[at].writes { is_leftover(steps, location, at) }
+pub spec fn is_visible_leftover(steps: [Step], location: Text, at: Int, hidden: [Text]) -> Bool {
+  is_leftover(steps, location, at) and not fits_any(hidden, location)
 }
 
-// Whether this is the first of a step's writes that's left over.
-pub spec fn is_first_leftover(steps: [Step], location: Text, at: Int) -> Bool {
-  is_leftover(steps, location, at) and any position, written in steps[at].writes {
-    written == location
-      and every before in 0..position { not is_leftover(steps, steps[at].writes[before], at) }
+pub spec fn leaves_value(steps: [Step], at: Int, hidden: [Text]) -> Bool {
+  0 <= at < steps.size
+    and any location in steps[at].writes { is_visible_leftover(steps, location, at, hidden) }
+}
+
+// Whether this is the first of a step's writes that's left over and isn't hidden.
+pub spec fn is_first_leftover(steps: [Step], location: Text, at: Int, hidden: [Text]) -> Bool {
+  is_visible_leftover(steps, location, at, hidden) and any position, written in steps[at].writes {
+    written == location and every before in 0..position {
+      not is_visible_leftover(steps, steps[at].writes[before], at, hidden)
+    }
   }
 }
 
@@ -245,15 +251,16 @@ pub spec fn is_best(
   traces: [Trace],
   unchecked: [Text],
   earlier: [Suggestion],
+  hidden: [Text],
 ) -> Bool {
   run = suggestion.written_by
   is_step_of(run, traces)
-    and is_first_leftover(traces[run.trace].steps, suggestion.location, run.step)
+    and is_first_leftover(traces[run.trace].steps, suggestion.location, run.step, hidden)
     and suggestion.covers == would_cover(traces[run.trace].steps, run.step, unchecked, earlier)
     and suggestion.covers.size > 0
     and every index, trace in traces {
       every at in 0..trace.steps.size {
-        if leaves_value(trace.steps, at) {
+        if leaves_value(trace.steps, at, hidden) {
           outranks(suggestion, index, at, would_cover(trace.steps, at, unchecked, earlier).size)
         }
       }
@@ -264,15 +271,23 @@ pub spec fn are_best_in_turn(
   suggestions: [Suggestion],
   traces: [Trace],
   unchecked: [Text],
+  hidden: [Text],
 ) -> Bool {
-  every at, suggestion in suggestions { is_best(suggestion, traces, unchecked, suggestions[..at]) }
+  every at, suggestion in suggestions {
+    is_best(suggestion, traces, unchecked, suggestions[..at], hidden)
+  }
 }
 
 // Whether no leftover would cover anything that these suggestions don't.
-pub spec fn are_exhaustive(suggestions: [Suggestion], traces: [Trace], unchecked: [Text]) -> Bool {
+pub spec fn are_exhaustive(
+  suggestions: [Suggestion],
+  traces: [Trace],
+  unchecked: [Text],
+  hidden: [Text],
+) -> Bool {
   every trace in traces {
     every at in 0..trace.steps.size {
-      if leaves_value(trace.steps, at) {
+      if leaves_value(trace.steps, at, hidden) {
         would_cover(trace.steps, at, unchecked, suggestions).size == 0
       }
     }

@@ -29,14 +29,15 @@ fn is_better(a: Candidate, b: Candidate) -> Bool {
   a.gain > b.gain or (a.gain == b.gain and a.index < b.index)
 }
 
-pub fn choose(traces: [Trace], unchecked: [Text]) -> List<Suggestion> {
+pub fn choose(traces: [Trace], unchecked: [Text], hidden: [Text]) -> List<Suggestion> {
   proved require every trace in traces { branches_point_back(trace.steps) }
   proved require has_no_repeats(unchecked)
-  claim are_best_in_turn(result, traces, unchecked) and are_exhaustive(result, traces, unchecked)
+  claim are_best_in_turn(result, traces, unchecked, hidden)
+    and are_exhaustive(result, traces, unchecked, hidden)
 
   var tally = Tally { unchecked: Set.of(unchecked) }
   prove tally.unchecked.keys() == unchecked
-  values = all_leftovers(traces, edit tally)
+  values = all_leftovers(traces, hidden, edit tally)
   var candidates = Heap<Candidate>(), suggestions = List<Suggestion>()
 
   // Each pass below takes at least 1 from the candidates' total gain, so the passes never run out
@@ -60,7 +61,7 @@ pub fn choose(traces: [Trace], unchecked: [Text]) -> List<Suggestion> {
     invariant are_candidates(candidates.items(), values, traces, unchecked, suggestions)
 
     // The suggestions so far are right.
-    invariant are_best_in_turn(suggestions, traces, unchecked)
+    invariant are_best_in_turn(suggestions, traces, unchecked, hidden)
 
     // The tally has covered just what they promised.
     invariant tally.is_of(traces) and tally.follows(unchecked, suggestions)
@@ -78,7 +79,9 @@ pub fn choose(traces: [Trace], unchecked: [Text]) -> List<Suggestion> {
     gain = tally.gain(value.trace, value.step)
     if gain == best.gain {
       suggestion = suggest(value, traces, edit tally, proof_only(suggestions))
-      proof best_candidate_is_best(suggestion, best, rest, values, traces, unchecked, suggestions)
+      proof best_candidate_is_best(
+        suggestion, best, rest, values, traces, unchecked, suggestions, hidden,
+      )
       proof gains_fall(values, best.index, traces, unchecked, suggestions, suggestion)
       suggestions.push(suggestion)
     } else if gain > 0 {
@@ -97,27 +100,27 @@ pub fn choose(traces: [Trace], unchecked: [Text]) -> List<Suggestion> {
     }
   }
 
-  proof no_gain_is_exhaustive(values, traces, unchecked, suggestions)
+  proof no_gain_is_exhaustive(values, traces, unchecked, suggestions, hidden)
   suggestions
 }
 
 // Adds each trace to the tally, and lists the leftovers in the order that breaks ties.
-fn all_leftovers(traces: [Trace], edit tally: Tally) -> List<Leftover> {
+fn all_leftovers(traces: [Trace], hidden: [Text], edit tally: Tally) -> List<Leftover> {
   proved require every trace in traces { branches_point_back(trace.steps) }
   proved require tally.is_of(traces) and tally.gains.is_empty() and tally.covered.is_empty()
-  claim are_values_of(result, traces, traces.size) and are_counted(result, tally)
+  claim are_values_of(result, traces, traces.size, hidden) and are_counted(result, tally)
   claim tally.is_of(traces)
     and tally.covered.is_empty()
     and identical(tally.unchecked, old tally.unchecked)
 
   var values = List<Leftover>()
   for index, trace in traces {
-    invariant are_values_of(values, traces, index)
+    invariant are_values_of(values, traces, index, hidden)
     invariant tally.gains.size == index and tally.is_of(traces) and tally.covered.is_empty()
 
     found = dependencies.find(trace.steps)
     var is_wanted = List.filled(trace.steps.size, false)
-    values.append(leftovers.find(index, trace.steps, found, edit is_wanted))
+    values.append(leftovers.find(index, trace.steps, found, hidden, edit is_wanted))
     tally.add(traces, found.inputs, is_wanted)
   }
 
@@ -131,7 +134,7 @@ fn suggest(
   edit tally: Tally,
   earlier: ProofOnly<List<Suggestion>>,
 ) -> Suggestion {
-  proved require is_value_of(value, traces) and tally.counts(value.trace, value.step)
+  proved require tally.counts(value.trace, value.step)
   proved require tally.is_of(traces) and tally.follows(tally.unchecked.keys(), earlier)
   claim is_suggestion_of(result, value, traces, tally.unchecked.keys(), earlier)
   claim tally.is_of(traces) and tally.is_same_suite(old tally)

@@ -110,8 +110,9 @@ proof fn promises_are_what_is_behind(
   unchecked: [Text],
   suggestions: [Suggestion],
   statement: Text,
+  hidden: [Text],
 ) {
-  require are_best_in_turn(suggestions, traces, unchecked)
+  require are_best_in_turn(suggestions, traces, unchecked, hidden)
   claim is_promised(suggestions, statement)
     == (unchecked.has(statement)
       and any each in suggestions { is_behind_suggestion(traces, each, statement) })
@@ -122,9 +123,11 @@ proof fn following_checks_what_was_promised(
   after: [Trace],
   unchecked: [Text],
   suggestions: [Suggestion],
+  hidden: [Text],
 ) {
   require every trace in before { branches_point_back(trace.steps) }
-  require follows(before, after, suggestions) and are_best_in_turn(suggestions, before, unchecked)
+  require follows(before, after, suggestions)
+    and are_best_in_turn(suggestions, before, unchecked, hidden)
   require every statement: Text {
     if is_executed(before, statement) { is_checked(before, statement) or unchecked.has(statement) }
   }
@@ -149,7 +152,7 @@ proof fn following_checks_what_was_promised(
       == (is_checked(before, statement) or is_promised(suggestions, statement))
   } by {
     suite_checks_what_is_behind(before, after, statement)
-    promises_are_what_is_behind(before, unchecked, suggestions, statement)
+    promises_are_what_is_behind(before, unchecked, suggestions, statement, hidden)
   }
 }
 
@@ -161,10 +164,12 @@ proof fn another_gains_what_it_would_cover(
   suggestions: [Suggestion],
   test_index: Int,
   other: Text,
+  hidden: [Text],
 ) {
   require every trace in before { branches_point_back(trace.steps) }
   require tries_another(before, after, suggestions, test_index, other)
-  require are_best_in_turn(suggestions, before, unchecked)
+    and not fits_any(hidden, other)
+  require are_best_in_turn(suggestions, before, unchecked, hidden)
   require every statement in unchecked {
     not is_checked(before, statement) and checked.has(statement) == is_checked(after, statement)
   }
@@ -172,7 +177,7 @@ proof fn another_gains_what_it_would_cover(
   spec count = gained(unchecked, checked, suggestions)
   claim count == 0
     or (0 <= test_index < before.size and any at in 0..before[test_index].steps.size {
-      leaves_value(before[test_index].steps, at)
+      leaves_value(before[test_index].steps, at, hidden)
         and count <= would_cover(before[test_index].steps, at, unchecked, suggestions).size
     })
 
@@ -185,7 +190,7 @@ proof fn another_gains_what_it_would_cover(
     }
   } by {
     suite_checks_what_is_behind(before, after, statement)
-    promises_are_what_is_behind(before, unchecked, suggestions, statement)
+    promises_are_what_is_behind(before, unchecked, suggestions, statement, hidden)
   }
 
   if 0 <= test_index < before.size {

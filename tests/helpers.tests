@@ -1,7 +1,7 @@
 // Short ways to write traces, by hand and from generated values.
 
 import random
-import unchecked { Report, Step, Trace }
+import unchecked { Report, Settings, Step, Trace }
 
 // A step of the program. Locations are separated by spaces.
 pub fn run(statement: Str, reads: Str = "", writes: Str = "", branch: Int? = none) -> Step {
@@ -23,7 +23,13 @@ pub fn suite(tests: [List<Step>]) -> List<Trace> {
   List.filled_by(tests.size, index => Trace { name: "test {index}", steps: tests[index] })
 }
 
-pub fn report_on(steps: List<Step>) -> Report { unchecked.analyze(suite([steps])) }
+pub fn report_on(steps: List<Step>, settings: Settings = Settings {}) -> Report {
+  unchecked.analyze(suite([steps]), settings)
+}
+
+pub fn advice(steps: List<Step>, settings: Settings = Settings {}) -> List<Text> {
+  report_on(steps, settings).suggestions().map(each => "{each.location}: {each.covers.join(" ")}")
+}
 
 // Makes up a suite whose names are few enough to collide. Generated lists would be too short for
 // long chains, so this draws from a seed.
@@ -48,4 +54,22 @@ pub fn random_suite(seed: u64, max_steps: Size = 14, statements: Size = 12) -> L
   }
 
   suite(tests)
+}
+
+// Makes up settings that match some of a random suite's names, or all or none of them.
+pub fn random_settings(seed: u64) -> Settings {
+  var rng = random.new(~seed)
+  Settings { hidden: random_patterns(edit rng, "v") }
+}
+
+fn random_patterns(edit rng: random.Rng, prefix: Str) -> List<Text> {
+  List.filled_by(rng.below(6), _ => {
+    digit = rng.below(7)
+    match rng.below(20) {
+      0 => "*"
+      1..=5 => "*{digit}"
+      6..=10 => "{prefix}*{digit}*"
+      else => "{prefix}{digit}"
+    }
+  })
 }

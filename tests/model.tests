@@ -1,6 +1,6 @@
 // A slow, plain version of the analysis, written from SPEC.md. It calls none of the package's code.
 
-import unchecked { Run, Step, Suggestion, Trace }
+import unchecked { Run, Settings, Step, Suggestion, Trace }
 
 pub fn latest_write(steps: [Step], location: Str, reader: Int) -> Int? {
   steps[..reader].find_last_where(step => step.writes.has(location))
@@ -111,6 +111,20 @@ pub fn constant_assertions(traces: [Trace]) -> List<Run> {
   found
 }
 
+// Tries every way of sharing out a name's characters among the stars.
+fn matches_chars(pattern: [Char], name: [Char]) -> Bool {
+  first = pattern.first() else return name.is_empty()
+  if first != '*' {
+    return name.first() == first and matches_chars(pattern[1..], name[1..])
+  }
+
+  matches_chars(pattern[1..], name) or (name.size > 0 and matches_chars(pattern, name[1..]))
+}
+
+pub fn matches_any(patterns: [Text], name: Str) -> Bool {
+  patterns.any(pattern => matches_chars(pattern.char_list(), name.char_list()))
+}
+
 // Lists every leftover value with all that's behind it, in the order that breaks ties.
 fn leftovers(traces: [Trace]) -> List<Suggestion> {
   var found = List<Suggestion>()
@@ -127,8 +141,8 @@ fn leftovers(traces: [Trace]) -> List<Suggestion> {
   found
 }
 
-pub fn suggestions(traces: [Trace]) -> List<Suggestion> {
-  values = leftovers(traces)
+pub fn suggestions(traces: [Trace], settings: Settings = Settings {}) -> List<Suggestion> {
+  values = leftovers(traces).filter(value => not matches_any(settings.hidden, value.location))
   done = checked(traces)
   var remaining = executed(traces).filter(statement => not done.has(statement))
   var chosen = List<Suggestion>()

@@ -1,10 +1,6 @@
 import unchecked { Run, Step, Suggestion, Trace, analyze }
-import ./helpers { assertion, random_suite, report_on, run, set_up, suite }
+import ./helpers { advice, assertion, random_suite, report_on, run, set_up, suite }
 import ./model
-
-fn advice(steps: List<Step>) -> List<Text> {
-  report_on(steps).suggestions().map(each => "{each.location}: {each.covers.join(" ")}")
-}
 
 test "the value with the most behind it comes first, and checked statements don't count" {
   expect advice([

@@ -3,9 +3,9 @@
 
 part of suggestions
 
-spec fn is_value_of(value: Leftover, traces: [Trace]) -> Bool {
+spec fn is_value_of(value: Leftover, traces: [Trace], hidden: [Text]) -> Bool {
   value.trace < traces.size
-    and is_first_leftover(traces[value.trace].steps, value.location, value.step)
+    and is_first_leftover(traces[value.trace].steps, value.location, value.step, hidden)
 }
 
 spec fn are_counted(values: [Leftover], tally: Tally) -> Bool {
@@ -17,15 +17,15 @@ spec fn wins_tie(a: Leftover, b: Leftover) -> Bool {
 }
 
 // Whether these values stand for all the leftovers of the first `count` traces.
-spec fn are_values_of(values: [Leftover], traces: [Trace], count: Int) -> Bool {
+spec fn are_values_of(values: [Leftover], traces: [Trace], count: Int, hidden: [Text]) -> Bool {
   (every at, value in values {
     value.trace < count
-      and is_value_of(value, traces)
+      and is_value_of(value, traces, hidden)
       and every before in 0..at { wins_tie(values[before], value) }
   })
     and every index, trace in traces {
       every at in 0..trace.steps.size {
-        if index < count and leaves_value(trace.steps, at) {
+        if index < count and leaves_value(trace.steps, at, hidden) {
           any value in values {
             value.trace == index and stands_for(trace.steps, value.step, at)
           }
@@ -142,9 +142,10 @@ proof fn value_stands_in(
   earlier: [Suggestion],
   index: Int,
   at: Int,
+  hidden: [Text],
 ) {
-  require are_values_of(values, traces, traces.size)
-  require 0 <= index < traces.size and leaves_value(traces[index].steps, at)
+  require are_values_of(values, traces, traces.size, hidden)
+  require 0 <= index < traces.size and leaves_value(traces[index].steps, at, hidden)
 
   spec count = would_cover(traces[index].steps, at, unchecked, earlier).size
   claim count == 0 or any value in values {
@@ -171,14 +172,15 @@ proof fn best_candidate_is_best(
   traces: [Trace],
   unchecked: [Text],
   earlier: [Suggestion],
+  hidden: [Text],
 ) {
-  require are_values_of(values, traces, traces.size)
+  require are_values_of(values, traces, traces.size, hidden)
   require are_candidates(rest + [best], values, traces, unchecked, earlier)
   require every other in rest { not is_better(other, best) }
   require best.index < values.size
     and is_suggestion_of(suggestion, values[best.index], traces, unchecked, earlier)
   require suggestion.covers.size == best.gain
-  claim is_best(suggestion, traces, unchecked, earlier)
+  claim is_best(suggestion, traces, unchecked, earlier, hidden)
 
   // It beats the listed values, since none is undercounted, and each other leftover has a stand-in.
   prove every value in values {
@@ -187,12 +189,12 @@ proof fn best_candidate_is_best(
 
   prove every index, trace in traces {
     every at in 0..trace.steps.size {
-      if leaves_value(trace.steps, at) {
+      if leaves_value(trace.steps, at, hidden) {
         outranks(suggestion, index, at, would_cover(trace.steps, at, unchecked, earlier).size)
       }
     }
   } by {
-    value_stands_in(values, traces, unchecked, earlier, index, at)
+    value_stands_in(values, traces, unchecked, earlier, index, at, hidden)
   }
 }
 
@@ -201,18 +203,19 @@ proof fn no_gain_is_exhaustive(
   traces: [Trace],
   unchecked: [Text],
   suggestions: [Suggestion],
+  hidden: [Text],
 ) {
-  require are_values_of(values, traces, traces.size)
+  require are_values_of(values, traces, traces.size, hidden)
   require are_candidates([], values, traces, unchecked, suggestions)
-  claim are_exhaustive(suggestions, traces, unchecked)
+  claim are_exhaustive(suggestions, traces, unchecked, hidden)
 
   prove every index, trace in traces {
     every at in 0..trace.steps.size {
-      if leaves_value(trace.steps, at) {
+      if leaves_value(trace.steps, at, hidden) {
         would_cover(trace.steps, at, unchecked, suggestions).size == 0
       }
     }
   } by {
-    value_stands_in(values, traces, unchecked, suggestions, index, at)
+    value_stands_in(values, traces, unchecked, suggestions, index, at, hidden)
   }
 }

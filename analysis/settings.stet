@@ -1,0 +1,12 @@
+// What the user may tell an analysis, besides the traces.
+
+import json { Json }
+
+// A pattern matches a whole name. `*` stands for any characters or none, and every other character
+// stands for itself.
+pub data Settings {
+  // Patterns for the locations that a test can't reach. They carry influence, but aren't suggested.
+  hidden: List<Text> = [],
+}
+
+pub Settings is Json
