@@ -176,7 +176,8 @@ pub spec fn tries_another(
   }
 }
 
-// If I assert the first few suggestions and analyze again, I gain just what they promised.
+// If I assert the first few suggestions and analyze again, I gain just what they promised, apart
+// from excused statements.
 pub proof fn suggestions_keep_their_promises(
   before: List<Trace>,
   after: List<Trace>,
@@ -188,8 +189,9 @@ pub proof fn suggestions_keep_their_promises(
       and analyze(after, settings) returns second {
     if count <= all.size and follows(before, after, all[..count]) {
       every statement: Text {
-        second.checked.has(statement)
-          == (first.checked.has(statement) or is_promised(all[..count], statement))
+        first.excused.has(statement)
+          or second.checked.has(statement)
+            == (first.checked.has(statement) or is_promised(all[..count], statement))
       }
     }
   }

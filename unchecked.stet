@@ -12,9 +12,10 @@ import ./analysis/coverage { Coverage }
 import ./analysis/dependencies
 import ./analysis/influence
 import ./analysis/meaning {
-  are_best_in_turn, are_exhaustive, branches_point_back, has_no_repeats, is_as_good, is_chain,
-  is_checked, is_executed, is_first_bad_branch, is_in_running_order,
+  are_best_in_turn, are_exhaustive, branches_point_back, fits_any, has_no_repeats, is_as_good,
+  is_chain, is_checked, is_executed, is_first_bad_branch, is_in_running_order,
 }
+import ./analysis/patterns { matches_any }
 import ./analysis/settings as configuring
 import ./analysis/suggestions as choosing
 import ./analysis/trace as recording
@@ -33,6 +34,7 @@ pub type Report {
   // Each statement of the program that ran is in one of these, in the order that they first ran.
   pub readonly checked: List<Text>,
   pub readonly unchecked: List<Text>,
+  pub readonly excused: List<Text>,
 
   // The assertions that depend only on test constants. Each is listed once for a test, at its first
   // run, and only if all of its runs in that test were constant.
@@ -62,25 +64,29 @@ pub fn analyze(take traces: List<Trace>, take settings: Settings = Settings {}) 
     }
   }
 
-  // No statement is made up or lost, and none is in both lists.
+  // No statement is made up or lost, and none is in two lists.
   claim if succeeds {
     every statement: Text {
-      if is_executed(old traces, statement) {
-        result.checked.has(statement) != result.unchecked.has(statement)
+      if is_executed(old traces, statement) and not is_checked(old traces, statement) {
+        result.excused.has(statement) == fits_any((old settings).excused, statement)
+          and result.unchecked.has(statement) != result.excused.has(statement)
       } else {
-        not result.checked.has(statement) and not result.unchecked.has(statement)
+        not result.unchecked.has(statement) and not result.excused.has(statement)
       }
     }
   }
 
-  // Neither list has a statement twice, so their sizes count statements.
+  // No list has a statement twice, so their sizes count statements.
   claim if succeeds {
-    has_no_repeats(result.checked) and has_no_repeats(result.unchecked)
+    has_no_repeats(result.checked)
+      and has_no_repeats(result.unchecked)
+      and has_no_repeats(result.excused)
   }
 
   claim if succeeds {
     is_in_running_order(result.checked, old traces)
       and is_in_running_order(result.unchecked, old traces)
+      and is_in_running_order(result.excused, old traces)
   }
 
   claim if succeeds {
@@ -100,8 +106,14 @@ pub fn analyze(take traces: List<Trace>, take settings: Settings = Settings {}) 
 
   executed = coverage.executed.keys()
   checked = executed.filter(statement => coverage.checked.has(statement))
-  unchecked = executed.filter(statement => not coverage.checked.has(statement))
-  Report { traces, settings, checked, unchecked, constant_assertions, coverage }
+  excused = executed.filter(
+    statement => matches_any(settings.excused, statement) and not coverage.checked.has(statement)
+  )
+  unchecked = executed.filter(
+    statement => not coverage.checked.has(statement)
+      and not matches_any(settings.excused, statement)
+  )
+  Report { traces, settings, checked, unchecked, excused, constant_assertions, coverage }
 }
 
 // Returns a shortest chain of steps from a run of this statement to an assertion, in which each

@@ -7,6 +7,10 @@ import json { Json }
 pub data Settings {
   // Patterns for the locations that a test can't reach. They carry influence, but aren't suggested.
   hidden: List<Text> = [],
+
+  // Patterns for the statements that need no check. They carry influence, but aren't listed as
+  // unchecked, and no suggestion counts them.
+  excused: List<Text> = [],
 }
 
 pub Settings is Json

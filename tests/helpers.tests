@@ -59,7 +59,7 @@ pub fn random_suite(seed: u64, max_steps: Size = 14, statements: Size = 12) -> L
 // Makes up settings that match some of a random suite's names, or all or none of them.
 pub fn random_settings(seed: u64) -> Settings {
   var rng = random.new(~seed)
-  Settings { hidden: random_patterns(edit rng, "v") }
+  Settings { hidden: random_patterns(edit rng, "v"), excused: random_patterns(edit rng, "s") }
 }
 
 fn random_patterns(edit rng: random.Rng, prefix: Str) -> List<Text> {

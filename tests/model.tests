@@ -125,6 +125,16 @@ pub fn matches_any(patterns: [Text], name: Str) -> Bool {
   patterns.any(pattern => matches_chars(pattern.char_list(), name.char_list()))
 }
 
+pub fn excused(traces: [Trace], settings: Settings) -> List<Text> {
+  done = checked(traces)
+  executed(traces).filter(each => not done.has(each) and matches_any(settings.excused, each))
+}
+
+pub fn unchecked_statements(traces: [Trace], settings: Settings) -> List<Text> {
+  done = checked(traces).keys() + excused(traces, settings)
+  executed(traces).filter(statement => not done.has(statement))
+}
+
 // Lists every leftover value with all that's behind it, in the order that breaks ties.
 fn leftovers(traces: [Trace]) -> List<Suggestion> {
   var found = List<Suggestion>()
@@ -143,8 +153,7 @@ fn leftovers(traces: [Trace]) -> List<Suggestion> {
 
 pub fn suggestions(traces: [Trace], settings: Settings = Settings {}) -> List<Suggestion> {
   values = leftovers(traces).filter(value => not matches_any(settings.hidden, value.location))
-  done = checked(traces)
-  var remaining = executed(traces).filter(statement => not done.has(statement))
+  var remaining = unchecked_statements(traces, settings)
   var chosen = List<Suggestion>()
   loop {
     var best: Suggestion? = none

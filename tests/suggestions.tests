@@ -1,5 +1,5 @@
-import unchecked { Run, Step, Suggestion, Trace, analyze }
-import ./helpers { advice, assertion, random_suite, report_on, run, set_up, suite }
+import unchecked { Run, Settings, Step, Suggestion, Trace, analyze }
+import ./helpers { advice, assertion, random_settings, random_suite, report_on, run, set_up, suite }
 import ./model
 
 test "the value with the most behind it comes first, and checked statements don't count" {
@@ -68,14 +68,15 @@ test "the suggestions are the model's when there are several batches of statemen
 }
 
 // Asserts each suggestion in turn, and sees what the analysis then calls checked.
-fn expect_promises_kept(original: List<Trace>) {
-  var report = analyze(original)
+fn expect_promises_kept(original: List<Trace>, settings: Settings = Settings {}) {
+  var report = analyze(original, settings)
+  excused = report.excused
   for suggestion in report.suggestions() {
     var traces = report.traces
     traces[suggestion.written_by.trace].steps.push(assertion(suggestion.location))
-    promised = Set.of(report.checked + suggestion.covers)
-    report = analyze(traces)
-    expect Set.of(report.checked) == promised
+    promised = Set.of(report.checked + suggestion.covers + excused)
+    report = analyze(traces, settings)
+    expect Set.of(report.checked + excused) == promised
   }
 
   expect report.suggestions() == []
@@ -83,6 +84,7 @@ fn expect_promises_kept(original: List<Trace>) {
 
 test "asserting each suggestion in turn checks just what it promised" (seed: u64) {
   expect_promises_kept(random_suite(seed))
+  expect_promises_kept(random_suite(seed), random_settings(seed))
 }
 
 // The first test puts 200 statements in order, and leaves no value. The others then run them in any
