@@ -12,8 +12,9 @@ import ./analysis/coverage { Coverage }
 import ./analysis/dependencies
 import ./analysis/influence
 import ./analysis/meaning {
-  are_best_in_turn, are_exhaustive, branches_point_back, fits_any, has_no_repeats, is_as_good,
-  is_chain, is_checked, is_executed, is_first_bad_branch, is_in_running_order,
+  are_best_in_turn, are_exhaustive, branches_point_back, fits_a_write, fits_any, fits_one_of,
+  has_no_repeats, is_as_good, is_chain, is_checked, is_executed, is_first_bad_branch,
+  is_in_given_order, is_in_running_order,
 }
 import ./analysis/patterns { matches_any }
 import ./analysis/settings as configuring
@@ -39,6 +40,11 @@ pub type Report {
   // The assertions that depend only on test constants. Each is listed once for a test, at its first
   // run, and only if all of its runs in that test were constant.
   pub readonly constant_assertions: List<Run>,
+
+  // The hidden patterns that match no location that's written, and the excused patterns that match
+  // no excused statement. Each is listed once, in the order given.
+  pub readonly unused_hidden: List<Text>,
+  pub readonly unused_excused: List<Text>,
   coverage: Coverage,
 }
   claim every trace in @traces { branches_point_back(trace.steps) }
@@ -93,6 +99,20 @@ pub fn analyze(take traces: List<Trace>, take settings: Settings = Settings {}) 
     are_constant_assertions(result.constant_assertions, old traces, old traces.size)
   }
 
+  claim if succeeds {
+    is_in_given_order(result.unused_hidden, (old settings).hidden) and every pattern: Text {
+      result.unused_hidden.has(pattern)
+        == ((old settings).hidden.has(pattern) and not fits_a_write(pattern, old traces))
+    }
+  }
+
+  claim if succeeds {
+    is_in_given_order(result.unused_excused, (old settings).excused) and every pattern: Text {
+      result.unused_excused.has(pattern)
+        == ((old settings).excused.has(pattern) and not fits_one_of(pattern, result.excused))
+    }
+  }
+
   recording.check_branches(traces)
   var coverage = Coverage {}, constant_assertions = List<Run>()
   for index, trace in traces {
@@ -113,7 +133,19 @@ pub fn analyze(take traces: List<Trace>, take settings: Settings = Settings {}) 
     statement => not coverage.checked.has(statement)
       and not matches_any(settings.excused, statement)
   )
-  Report { traces, settings, checked, unchecked, excused, constant_assertions, coverage }
+  unused_hidden = patterns.unused_by_writes(settings.hidden, traces)
+  unused_excused = patterns.unused_by_names(settings.excused, excused)
+  Report {
+    traces,
+    settings,
+    checked,
+    unchecked,
+    excused,
+    constant_assertions,
+    unused_hidden,
+    unused_excused,
+    coverage,
+  }
 }
 
 // Returns a shortest chain of steps from a run of this statement to an assertion, in which each

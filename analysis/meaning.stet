@@ -187,6 +187,27 @@ pub spec fn fits_any(patterns: [Text], name: Text) -> Bool {
   any pattern in patterns { fits(pattern, name, 0, 0) }
 }
 
+pub spec fn fits_one_of(pattern: Text, names: [Text]) -> Bool {
+  any name in names { fits(pattern, name, 0, 0) }
+}
+
+pub spec fn fits_a_write(pattern: Text, traces: [Trace]) -> Bool {
+  any trace in traces {
+    any step in trace.steps { fits_one_of(pattern, step.writes) }
+  }
+}
+
+// Whether each of these patterns was first given after those before it, so that none is repeated.
+pub spec fn is_in_given_order(patterns: [Text], given: [Text]) -> Bool {
+  every at, pattern in patterns {
+    every before in 0..at {
+      given.find(patterns[before]) is some(earlier)
+        and given.find(pattern) is some(later)
+        and earlier < later
+    }
+  }
+}
+
 // Whether a location still holds this step's value when its test ends.
 pub spec fn is_leftover(steps: [Step], location: Text, at: Int) -> Bool {
   is_latest_write(steps, location, at, steps.size)

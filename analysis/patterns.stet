@@ -1,11 +1,38 @@
 // Matches the names of locations and statements against the patterns in the settings.
 
-import ./meaning { fits, fits_any }
+import ./meaning { fits, fits_a_write, fits_any, fits_one_of, is_in_given_order }
+import ./trace { Trace }
 
 pub fn matches_any(patterns: [Text], name: Text) -> Bool {
   claim result == fits_any(patterns, name)
 
   patterns.any(pattern => matches(pattern, name))
+}
+
+// Lists the patterns that match no location that any step writes.
+pub fn unused_by_writes(patterns: [Text], traces: [Trace]) -> List<Text> {
+  claim is_in_given_order(result, patterns) and every pattern: Text {
+    result.has(pattern) == (patterns.has(pattern) and not fits_a_write(pattern, traces))
+  }
+
+  Set.of(patterns).keys().filter(pattern => {
+    not traces.any(trace => trace.steps.any(step => matches_one_of(pattern, step.writes)))
+  })
+}
+
+// Lists the patterns that match none of these names.
+pub fn unused_by_names(patterns: [Text], names: [Text]) -> List<Text> {
+  claim is_in_given_order(result, patterns) and every pattern: Text {
+    result.has(pattern) == (patterns.has(pattern) and not fits_one_of(pattern, names))
+  }
+
+  Set.of(patterns).keys().filter(pattern => not matches_one_of(pattern, names))
+}
+
+fn matches_one_of(pattern: Text, names: [Text]) -> Bool {
+  claim result == fits_one_of(pattern, names)
+
+  names.any(name => matches(pattern, name))
 }
 
 // Each part between two stars is matched as early as it can be, which leaves the most room for the

@@ -167,3 +167,12 @@ pub fn suggestions(traces: [Trace], settings: Settings = Settings {}) -> List<Su
     chosen.push(next)
   }
 }
+
+pub fn unused(patterns: [Text], names: [Text]) -> List<Text> {
+  var found = List<Text>()
+  for pattern in patterns {
+    if not names.any(name => matches_any([pattern], name)) { found.push_unique(pattern) }
+  }
+
+  found
+}
