@@ -17,6 +17,7 @@ import ./analysis/meaning {
   is_in_given_order, is_in_running_order,
 }
 import ./analysis/patterns { matches_any }
+import ./analysis/reasons { Lead, is_reason_of }
 import ./analysis/settings as configuring
 import ./analysis/suggestions as choosing
 import ./analysis/trace as recording
@@ -26,6 +27,8 @@ pub type Trace = recording.Trace
 pub type Run = recording.Run
 pub type Settings = configuring.Settings
 pub type Suggestion = choosing.Suggestion
+pub type Reason = reasons.Reason
+pub type ReasonKind = reasons.ReasonKind
 pub type BadBranch = recording.BadBranch
 
 pub type Report {
@@ -46,6 +49,11 @@ pub type Report {
   pub readonly unused_hidden: List<Text>,
   pub readonly unused_excused: List<Text>,
   coverage: Coverage,
+  excused_set: Set<Text>,
+
+  // The statements' leads to any leftover value, and to those that aren't hidden, if any may be.
+  leads: Map<Text, Lead>,
+  visible_leads: Map<Text, Lead>?,
 }
   claim every trace in @traces { branches_point_back(trace.steps) }
   claim @coverage.is_of(@traces, @traces.size)
@@ -114,27 +122,24 @@ pub fn analyze(take traces: List<Trace>, take settings: Settings = Settings {}) 
   }
 
   recording.check_branches(traces)
-  var coverage = Coverage {}, constant_assertions = List<Run>()
-  for index, trace in traces {
-    invariant coverage.is_of(traces, index)
-    invariant are_constant_assertions(constant_assertions, traces, index)
-
-    found = dependencies.find(trace.steps)
-    coverage.add(traces, index, influence.find_routes(trace.steps, found.inputs))
-    constants.add_assertions(edit constant_assertions, traces, index, found.inputs)
-  }
-
+  Findings { coverage, constant_assertions, leads } = examine(traces)
   executed = coverage.executed.keys()
   checked = executed.filter(statement => coverage.checked.has(statement))
   excused = executed.filter(
     statement => matches_any(settings.excused, statement) and not coverage.checked.has(statement)
   )
+  excused_set = Set.of(excused)
   unchecked = executed.filter(
-    statement => not coverage.checked.has(statement)
-      and not matches_any(settings.excused, statement)
+    statement => not coverage.checked.has(statement) and not excused_set.has(statement)
   )
   unused_hidden = patterns.unused_by_writes(settings.hidden, traces)
   unused_excused = patterns.unused_by_names(settings.excused, excused)
+  visible_leads = if settings.hidden.is_empty() {
+    none
+  } else {
+    some(reasons.find_leads(traces, settings.hidden))
+  }
+
   Report {
     traces,
     settings,
@@ -145,7 +150,32 @@ pub fn analyze(take traces: List<Trace>, take settings: Settings = Settings {}) 
     unused_hidden,
     unused_excused,
     coverage,
+    excused_set,
+    leads,
+    visible_leads,
   }
+}
+
+// The part of an analysis that never sees the settings.
+data Findings { coverage: Coverage, constant_assertions: List<Run>, leads: Map<Text, Lead> }
+
+fn examine(traces: [Trace]) -> Findings {
+  proved require every trace in traces { branches_point_back(trace.steps) }
+  claim result.coverage.is_of(traces, traces.size)
+  claim are_constant_assertions(result.constant_assertions, traces, traces.size)
+
+  var coverage = Coverage {}, constant_assertions = List<Run>(), leads = Map<Text, Lead>()
+  for index, trace in traces {
+    invariant coverage.is_of(traces, index)
+    invariant are_constant_assertions(constant_assertions, traces, index)
+
+    found = dependencies.find(trace.steps)
+    coverage.add(traces, index, influence.find_routes(trace.steps, found.inputs))
+    constants.add_assertions(edit constant_assertions, traces, index, found.inputs)
+    reasons.add_leads(edit leads, traces, index, found, hidden: [])
+  }
+
+  Findings { coverage, constant_assertions, leads }
 }
 
 // Returns a shortest chain of steps from a run of this statement to an assertion, in which each
@@ -164,6 +194,20 @@ pub fn Report.chain(self, statement: Str) -> List<Run>? {
   }
 
   @coverage.chain(@traces, statement)
+}
+
+// Says why this statement is unchecked, or returns none for any other name. It only looks the
+// answer up, so it's quick to ask about them all.
+pub fn Report.reason(self, statement: Str) -> Reason? {
+  claim never panics
+  claim terminates
+  claim (result is not none) == @unchecked.has(statement)
+  claim if result is some(reason) { is_reason_of(reason, @traces, statement, @settings.hidden) }
+
+  if @coverage.checked.has(statement) or @excused_set.has(statement) { return none }
+  overall = try @leads.get(statement)
+  visible = if @visible_leads is some(leads) { leads[statement] } else { overall }
+  reasons.explain(@traces, statement, visible, overall)
 }
 
 // Works out which leftover values to assert. The first covers the most unchecked statements, each

@@ -1,7 +1,7 @@
 // Finds the values that a test leaves behind, and the steps that lead to them.
 
 import ./dependencies { Dependencies, are_inputs_of, are_last_writers }
-import ./meaning { depends_on, is_behind, is_first_leftover, leaves_value }
+import ./meaning { depends_on, is_behind, is_first_leftover, leaves_value, stands_for }
 import ./patterns { matches_any }
 import ./trace { Step }
 
@@ -19,16 +19,6 @@ pub spec fn are_leftovers_of(
     each.trace == trace
       and is_first_leftover(steps, each.location, each.step, hidden)
       and every before in 0..at { leftovers[before].step > each.step }
-  }
-}
-
-// Whether one step is another, or depends on it through any number of others.
-pub spec fn stands_for(steps: [Step], later: Int, at: Int) -> Bool {
-  claim if result { at <= later }
-  decreases later - at
-
-  at == later or any next in at + 1..later + 1 {
-    depends_on(steps, next, at) and stands_for(steps, later, next)
   }
 }
 

@@ -241,6 +241,16 @@ pub spec fn is_behind(steps: [Step], statement: Text, at: Int) -> Bool {
   }
 }
 
+// Whether one step is another, or depends on it through any number of others.
+pub spec fn stands_for(steps: [Step], later: Int, at: Int) -> Bool {
+  claim if result { at <= later }
+  decreases later - at
+
+  at == later or any next in at + 1..later + 1 {
+    depends_on(steps, next, at) and stands_for(steps, later, next)
+  }
+}
+
 pub spec fn is_promised(suggestions: [Suggestion], statement: Text) -> Bool {
   any suggestion in suggestions { suggestion.covers.has(statement) }
 }
@@ -313,4 +323,55 @@ pub spec fn are_exhaustive(
       }
     }
   }
+}
+
+// Whether a step wrote or influenced a leftover value that isn't hidden.
+pub spec fn reaches_value(steps: [Step], at: Int, hidden: [Text]) -> Bool {
+  any writer in 0..steps.size {
+    stands_for(steps, writer, at) and leaves_value(steps, writer, hidden)
+  }
+}
+
+// Whether, of such values, this one has the latest write, and is that step's first.
+pub spec fn is_last_reached(
+  steps: [Step],
+  at: Int,
+  writer: Int,
+  location: Text,
+  hidden: [Text],
+) -> Bool {
+  stands_for(steps, writer, at)
+    and is_first_leftover(steps, location, writer, hidden)
+    and every later in writer + 1..steps.size {
+      not (stands_for(steps, later, at) and leaves_value(steps, later, hidden))
+    }
+}
+
+// Whether a statement reached such a value in a run before this step of this trace.
+pub spec fn reached_before(
+  traces: [Trace],
+  statement: Text,
+  trace: Int,
+  step: Int,
+  hidden: [Text],
+) -> Bool {
+  any index, each in traces {
+    any at, ran in each.steps {
+      is_run_of(ran, statement)
+        and (index < trace or (index == trace and at < step))
+        and reaches_value(each.steps, at, hidden)
+    }
+  }
+}
+
+pub spec fn is_assertable(traces: [Trace], statement: Text, hidden: [Text]) -> Bool {
+  reached_before(traces, statement, traces.size, 0, hidden)
+}
+
+// Whether this is its statement's first run to reach such a value, and the last that it reaches.
+pub spec fn is_first_lead(run: Run, location: Text, traces: [Trace], hidden: [Text]) -> Bool {
+  if run.trace >= traces.size { return false }
+  steps = traces[run.trace].steps
+  not reached_before(traces, run.statement, run.trace, run.step, hidden)
+    and any writer in 0..steps.size { is_last_reached(steps, run.step, writer, location, hidden) }
 }

@@ -1,6 +1,7 @@
-// A slow, plain version of the analysis, written from SPEC.md. It calls none of the package's code.
+// A slow, plain version of the analysis, written from SPEC.md and the rules for settings and
+// reasons. It calls none of the package's code.
 
-import unchecked { Run, Settings, Step, Suggestion, Trace }
+import unchecked { Reason, Run, Settings, Step, Suggestion, Trace }
 
 pub fn latest_write(steps: [Step], location: Str, reader: Int) -> Int? {
   steps[..reader].find_last_where(step => step.writes.has(location))
@@ -175,4 +176,39 @@ pub fn unused(patterns: [Text], names: [Text]) -> List<Text> {
   }
 
   found
+}
+
+fn runs_of(traces: [Trace], statement: Str) -> List<Run> {
+  var runs = List<Run>()
+  for index, trace in traces {
+    for at, step in trace.steps {
+      if step.statement == statement and not step.is_test_code {
+        runs.push(Run { trace: index, step: at, statement })
+      }
+    }
+  }
+
+  runs
+}
+
+pub fn reason(traces: [Trace], settings: Settings, statement: Str) -> Reason? {
+  if not unchecked_statements(traces, settings).has(statement) { return none }
+  runs = runs_of(traces, statement)
+  for is_hidden in [false, true] {
+    values =
+      leftovers(traces).filter(each => matches_any(settings.hidden, each.location) == is_hidden)
+    for run in runs {
+      value = values.first_where(each => {
+        each.written_by.trace == run.trace
+          and slice(traces[run.trace].steps, each.written_by.step).has(run.step)
+      }) else continue
+
+      return Reason {
+        kind: if is_hidden { :hidden(value.location) } else { :assertable(value.location) },
+        run,
+      }
+    }
+  }
+
+  Reason { kind: :lost, run: runs[0] }
 }

@@ -1,0 +1,85 @@
+// Says why a statement is unchecked, and which test to go to.
+
+import ./dependencies { Dependencies }
+import ./meaning {
+  branches_point_back, fits_any, is_assertable, is_executed, is_first_lead, is_run_of, is_step_of,
+  ran_before,
+}
+import ./outlets { Outlet }
+import ./trace { Run, Trace }
+
+// Asserting the location at the end of the run's test would check the statement. It's `hidden` if
+// only hidden locations would, and `lost` if none would.
+pub type ReasonKind = assertable(location: Text) | hidden(location: Text) | lost
+
+// `run` is the statement's first run for which the reason holds.
+pub data Reason { kind: ReasonKind, run: Run }
+
+pub spec fn is_reason_of(reason: Reason, traces: [Trace], statement: Text, hidden: [Text]) -> Bool {
+  run = reason.run
+  if not is_step_of(run, traces) { return false }
+  is_run_of(traces[run.trace].steps[run.step], statement) and match reason.kind {
+    :assertable(location) => is_first_lead(run, location, traces, hidden)
+    :hidden(location) => not is_assertable(traces, statement, hidden)
+      and fits_any(hidden, location)
+      and is_first_lead(run, location, traces, [])
+    :lost => not is_assertable(traces, statement, [])
+      and not ran_before(traces, statement, run.trace, run.step)
+  }
+}
+
+// A statement's first run that has an outlet, or else its first run of all.
+pub data Lead { trace: Size, step: Size, outlet: Outlet? }
+
+// Adds the trace at `index`, which has to be the next one.
+pub fn add_leads(
+  edit leads: Map<Text, Lead>,
+  traces: [Trace],
+  index: Size,
+  found: Dependencies,
+  hidden: [Text],
+) {
+  proved require index < traces.size
+
+  steps = traces[index].steps
+  reached = outlets.find(steps, found, hidden)
+  for at, step in steps {
+    if step.is_test_code { continue }
+    lead = Lead { trace: index, step: at, outlet: reached[at] }
+    edit known = leads.get_or_insert(step.statement, lead)
+    if known.outlet is none and lead.outlet is not none { known = lead }
+  }
+}
+
+pub fn find_leads(traces: [Trace], hidden: [Text]) -> Map<Text, Lead> {
+  proved require every trace in traces { branches_point_back(trace.steps) }
+
+  var leads = Map<Text, Lead>()
+  for index, trace in traces {
+    add_leads(edit leads, traces, index, dependencies.find(trace.steps), hidden)
+  }
+
+  leads
+}
+
+// `visible` is a statement's lead to the values that aren't hidden, and `overall` to any value.
+pub fn explain(traces: [Trace], statement: Text, visible: Lead, overall: Lead) -> Reason {
+  if visible.location(traces) is some(location) {
+    return Reason { kind: :assertable(location), run: visible.run(statement) }
+  }
+
+  kind: ReasonKind = if overall.location(traces) is some(location) {
+    :hidden(location)
+  } else {
+    :lost
+  }
+
+  Reason { kind, run: overall.run(statement) }
+}
+
+fn Lead.location(self, traces: [Trace]) -> Text? {
+  outlet = try @outlet
+  traces[@trace].steps[outlet.step].writes[outlet.position]
+}
+
+fn Lead.run(self, statement: Text) -> Run { Run { trace: @trace, step: @step, statement } }
