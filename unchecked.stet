@@ -223,16 +223,18 @@ pub fn Report.suggestions(self) -> List<Suggestion> {
   choosing.choose(@traces, @unchecked, @settings.hidden)
 }
 
-// Describes the unchecked statements, the constant assertions and the suggestions, for a person to
-// read. Chains can be as long as their traces, so they're left to `chain`.
+// Describes the unchecked statements, the constant assertions, the suggestions and the unused
+// patterns, for a person to read. Chains can be as long as their traces, so they're left to
+// `chain`.
 pub fn Report.summary(self) -> Text {
   claim never panics
   claim terminates
 
-  executed = @checked.size + @unchecked.size
+  executed = @checked.size + @unchecked.size + @excused.size
   var out =
-    "Checked {@checked.size} of the {executed.with_noun("statement", "statements")} that ran."
-  add_section(edit out, "Ran but never checked", @unchecked)
+    "Checked {@checked.size} of the {executed.with_noun("statement", "statements")} that ran"
+  out.add(if @excused.is_empty() { "." } else { ", and excused {@excused.size}." })
+  add_section(edit out, "Ran but never checked", @unchecked.map(each => @describe(each)))
   add_section(
     edit out,
     "Assertions that depend only on test constants",
@@ -246,7 +248,27 @@ pub fn Report.summary(self) -> Text {
     "{suggestion.location} at the end of \"{name}\" would cover {suggestion.covers.size} more"
   }))
 
+  add_section(
+    edit out,
+    "Unused patterns",
+    @unused_hidden.map(pattern => "hidden: {pattern}")
+      + @unused_excused.map(pattern => "excused: {pattern}"),
+  )
+
   out
+}
+
+fn Report.describe(self, statement: Text) -> Text {
+  proved require @unchecked.has(statement)
+
+  reason = @reason(statement) else never
+  name = @traces[reason.run.trace].name
+  match reason.kind {
+    :assertable(_) => statement
+    :hidden(location) =>
+      "{statement} (reaches only hidden values, such as {location} in \"{name}\")"
+    :lost => "{statement} (leaves nothing to check, first run in \"{name}\")"
+  }
 }
 
 // Names come from the traces, so they're escaped, or a line break in one would look like a finding.

@@ -1,5 +1,6 @@
-import unchecked { Step, Trace, analyze }
-import ./helpers { assertion, report_on, run }
+import json
+import unchecked { Settings, Step, Trace, analyze }
+import ./helpers { assertion, report_on, run, suite }
 
 test "a summary leaves out the sections that are empty" {
   expect report_on([]).summary() == "Checked 0 of the 0 statements that ran."
@@ -13,7 +14,7 @@ test "a summary has a line for each finding" {
 
     Ran but never checked:
       a
-      b
+      b (leaves nothing to check, first run in "test 0")
 
     Assertions that depend only on test constants:
       assert  (step 2 of "test 0")
@@ -65,5 +66,51 @@ test "a line break or a control character in a name is shown as an escape" {
     "",
     "Values to check next:",
     `  row\u{d}1 at the end of "wipes \u{1b}[2J" would cover 1 more`,
+  ]
+}
+
+test "a summary counts what's excused, gives reasons and lists the unused patterns" {
+  steps: List<Step> = [
+    run("a", writes: "x"),
+    run("b", writes: "x"),
+    run("c", "x", "_m"),
+    run("log", "x", "out"),
+  ]
+  settings = json.decode<Settings>(`{"hidden": ["_*", "tmp*"], "excused": ["dbg*", "log"]}`)
+  expect analyze([Trace { name: "t", steps }], settings).summary() == """
+    Checked 0 of the 4 statements that ran, and excused 1.
+
+    Ran but never checked:
+      a (leaves nothing to check, first run in "t")
+      b
+      c (reaches only hidden values, such as _m in "t")
+
+    Values to check next:
+      out at the end of "t" would cover 1 more
+
+    Unused patterns:
+      hidden: tmp*
+      excused: dbg*
+    """
+}
+
+test "a reason's line names its run's test" {
+  traces = suite([[run("a")], [run("a", writes: "_h")], [run("b")], [run("b")]])
+  expect analyze(traces, Settings { hidden: ["_*"] }).summary().lines()[3..] == [
+    `  a (reaches only hidden values, such as _h in "test 1")`,
+    `  b (leaves nothing to check, first run in "test 2")`,
+  ]
+}
+
+test "reasons and patterns are escaped too" {
+  steps: List<Step> = [Step { statement: "a\t", writes: ["_\n"] }, run("b\r")]
+  settings = Settings { hidden: ["_*", "x\ny"], excused: ["\u{1b}*"] }
+  expect analyze([Trace { name: "t\n", steps }], settings).summary().lines()[3..] == [
+    `  a\u{9} (reaches only hidden values, such as _\u{a} in "t\u{a}")`,
+    `  b\u{d} (leaves nothing to check, first run in "t\u{a}")`,
+    "",
+    "Unused patterns:",
+    `  hidden: x\u{a}y`,
+    `  excused: \u{1b}*`,
   ]
 }
