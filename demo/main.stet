@@ -1,10 +1,11 @@
 // A program that uses the package. It reads a JSON list of traces, such as cart.json, and prints
-// their summary, and then the chain of each statement that's named after the file.
+// their summary, and then the chain of each statement that's named after the file. Settings are
+// JSON too, as in settings.json.
 
 import error
 import io
 import json
-import unchecked { Report, Trace }
+import unchecked { Report, Settings, Trace }
 
 fn printable(name: Str) -> Text { error.printable(name, Int.max_value()) }
 
@@ -20,14 +21,22 @@ fn print_chain(report: Report, statement: Str) {
 
 fn main() -> u8 {
   args = Env.args()
-  file = args.first() else {
-    Log.line("usage: demo TRACES.json [STATEMENT...]")
+  has_settings = args.first() == "--settings"
+  first = if has_settings { 2 } else { 0 }
+  file = args.get(first) else {
+    Log.line("usage: demo [--settings FILE] TRACES.json [STATEMENT...]")
     return 2
   }
 
-  // A misspelled field would silently lose a dependency, so unknown fields are refused.
-  report = unchecked.analyze(json.decode_strict<List<Trace>>(io.read("{file}")))
+  // A misspelled field would silently lose a dependency or a pattern, so unknown ones are refused.
+  settings = if has_settings {
+    json.decode_strict<Settings>(io.read("{args[1]}"))
+  } else {
+    Settings {}
+  }
+
+  report = unchecked.analyze(json.decode_strict<List<Trace>>(io.read("{file}")), settings)
   Console.print(report.summary())
-  for statement in args[1..] { print_chain(report, statement) }
+  for statement in args[first + 1..] { print_chain(report, statement) }
   0
 }

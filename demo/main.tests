@@ -1,6 +1,7 @@
 import server/scenarios { CommandResult, run_command, write_file }
 
 const cart: [u8] = embed "cart.json"
+const cart_settings: [u8] = embed "settings.json"
 
 test "the cart's test runs every line, and checks fewer than half" with scenarios {
   scenarios.run(main, autostart: false, () => {
@@ -59,6 +60,53 @@ test "a misspelled field or a bad branch is refused" with scenarios {
       write_file("bad.json", `[{"name": "t", "steps": [{"statement": "a", ` + field + "}]}]")
       result = run_command("bad.json")
       expect result.exit_code == 1 and result.stdout == "" and result.stderr.contains(complaint)
+    }
+  })
+}
+
+test "settings come before the other arguments" with scenarios {
+  scenarios.run(main, autostart: false, () => {
+    write_file("cart.json", cart)
+    write_file("settings.json", cart_settings)
+    stdout = """
+      Checked 3 of the 7 statements that ran, and excused 1.
+
+      Ran but never checked:
+        cart:3 total -= 10
+        cart:6 order.due = total + tax
+        cart:7 orders_placed += 1 (reaches only hidden values, such as orders_placed in "checkout works")
+
+      Assertions that depend only on test constants:
+        test:4 assert price == 120 (step 9 of "checkout works")
+
+      Values to check next:
+        order.due at the end of "checkout works" would cover 2 more
+
+      No assertion checks other
+
+      """
+
+    expect run_command("--settings settings.json cart.json other") == CommandResult { stdout }
+
+    write_file("empty.json", `{}`)
+    expect run_command("--settings empty.json cart.json") == run_command("cart.json")
+  })
+}
+
+test "misspelled or missing settings are refused" with scenarios {
+  scenarios.run(main, autostart: false, () => {
+    write_file("cart.json", cart)
+    write_file("bad.json", `{"hiden": ["x"]}`)
+    for (args, exit_code, complaint) in [
+      ("--settings bad.json cart.json", 1, "hiden"),
+      ("--settings missing.json cart.json", 1, "missing.json"),
+      ("--settings bad.json", 2, "usage"),
+      ("--settings", 2, "usage"),
+    ] {
+      result = run_command(args)
+      expect result.exit_code == exit_code
+        and result.stdout == ""
+        and result.stderr.contains(complaint)
     }
   })
 }

@@ -1,0 +1,1 @@
+{"hidden": ["total", "tax", "orders_*"], "excused": ["cart:5 *"]}
