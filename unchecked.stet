@@ -206,8 +206,13 @@ pub fn Report.reason(self, statement: Str) -> Reason? {
 
   if @coverage.checked.has(statement) or @excused_set.has(statement) { return none }
   overall = try @leads.get(statement)
-  visible = if @visible_leads is some(leads) { leads[statement] } else { overall }
-  reasons.explain(@traces, statement, visible, overall)
+  reasons.explain(@traces, statement, @visible_lead(statement), overall)
+}
+
+fn Report.visible_lead(self, statement: Str) -> Lead {
+  proved require @leads.has(statement)
+
+  if @visible_leads is some(leads) { leads[statement] } else { @leads[statement] }
 }
 
 // Works out which leftover values to assert. The first covers the most unchecked statements, each
@@ -261,13 +266,14 @@ pub fn Report.summary(self) -> Text {
 fn Report.describe(self, statement: Text) -> Text {
   proved require @unchecked.has(statement)
 
+  // An assertable statement's line doesn't show its location, so a long one isn't copied for each.
+  if @visible_lead(statement).outlet is not none { return statement }
   reason = @reason(statement) else never
   name = @traces[reason.run.trace].name
-  match reason.kind {
-    :assertable(_) => statement
-    :hidden(location) =>
-      "{statement} (reaches only hidden values, such as {location} in \"{name}\")"
-    :lost => "{statement} (leaves nothing to check, first run in \"{name}\")"
+  if reason.kind is :hidden(location) {
+    "{statement} (reaches only hidden values, such as {location} in \"{name}\")"
+  } else {
+    "{statement} (leaves nothing to check, first run in \"{name}\")"
   }
 }
 

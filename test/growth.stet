@@ -1,10 +1,11 @@
-// Checks that a summary's memory and time stay in proportion to the traces, whatever their shape.
+// Checks that the memory and time of an analysis and its summary stay in proportion to the traces,
+// whatever their shape.
 
 import random
 import tasks
-import unchecked { Step, Trace }
+import unchecked { Settings, Step, Trace }
 
-// A summary needs a few hundred bytes for each step, and a few seconds for the largest of these.
+// Each needs a few hundred bytes a step, and a few seconds for the largest of these.
 const bytes_per_step = 1000
 const time_limit = 40s
 
@@ -57,12 +58,23 @@ fn random_shape(seed: u64) -> List<Trace> {
   traces
 }
 
-fn fits(name: Str, take traces: List<Trace>) -> Bool {
+// 20,000 statements all lead to one location, whose name takes a megabyte.
+fn long_name() -> List<Trace> {
+  last = Step { statement: "store", reads: ["x"], writes: ["n".repeat(1_000_000)] }
+  [Trace { name: "long name", steps: List.filled_by(20_000, at => update("s{at}", "x")) + [last] }]
+}
+
+fn fits(name: Str, traces: List<Trace>, settings: Settings = Settings {}) -> Bool {
   memory = bytes_per_step * traces.sum(trace => trace.steps.size)
-  report = unchecked.analyze(traces)
+  report = unchecked.analyze(traces, settings)
+  is_within("{name}, analysis", memory, () => unchecked.analyze(traces, settings).unchecked.size)
+    and is_within("{name}, summary", memory, () => report.summary().size)
+}
+
+fn is_within(name: Str, memory: Int, work: fn() -> Int fails unchecked.BadBranch) -> Bool {
   start = Clock.monotonic()
   limits = tasks.Limits { cpu: :total(time_limit), memory }
-  _ = tasks.isolated(limits: limits, () => report.summary().size) catch stop {
+  _ = tasks.isolated(limits: limits, () => work()) catch stop {
     Console.print("{name}: STOPPED, {stop}")
     return false
   }
@@ -72,12 +84,18 @@ fn fits(name: Str, take traces: List<Trace>) -> Bool {
 }
 
 fn main() -> u8 {
+  settings = Settings { hidden: ["v*1", "v*2", "h0"], excused: ["s*3"] }
   var results: List<Bool> = [
     fits("filled lists", filled_lists()),
     fits("snapshots", snapshots()),
     fits("separate values", separate_values()),
+    fits("a long name", long_name(), settings),
   ]
 
   for seed in 0..12 { results.push(fits("shape {seed}", random_shape(u64(seed)))) }
+  for seed in 0..6 {
+    results.push(fits("shape {seed} with settings", random_shape(u64(seed)), settings))
+  }
+
   if results.has(false) { 1 } else { 0 }
 }

@@ -1,6 +1,6 @@
 // Runs long traces through the package, in the shapes that would make a plain search quadratic.
 
-import unchecked { Report, Step, Trace }
+import unchecked { Reason, Report, Run, Settings, Step, Trace }
 
 const length = 1_000_000
 
@@ -52,6 +52,38 @@ fn is_large_suite_covered() -> Bool {
   suggestions.size == 5000 and suggestions.sum(each => each.covers.size) == 500_100
 }
 
+// 970,000 hidden values follow a history of 30,000 statements, and each of those is asked about.
+fn are_reasons_quick() -> Bool {
+  var steps = List.filled_by(30_000, at => update("s{at}", "x"))
+  for at in 0..970_000 {
+    steps.push(Step { statement: "fill", reads: ["x"], writes: ["o{at}"] })
+  }
+
+  start = Clock.monotonic()
+  report = unchecked.analyze([Trace { name: "large", steps }], Settings { hidden: ["o*"] })
+  summary = report.summary()
+  reasons = report.unchecked.filter_map(statement => report.reason(statement))
+  Clock.monotonic() - start < 10s
+    and summary.ends_with("next:\n  x at the end of \"large\" would cover 30000 more")
+    and reasons.size == 30_001
+    and reasons[..30_000].all(reason => reason.kind == :assertable("x"))
+    and reasons[30_000]
+      == Reason { kind: :hidden("o0"), run: Run { trace: 0, step: 30_000, statement: "fill" } }
+}
+
+// 100,000 statements lead to one step, which writes a million hidden locations and then one more.
+fn is_wide_step_searched_once() -> Bool {
+  var steps = List.filled_by(100_000, at => update("s{at}", "x"))
+  steps.push(Step {
+    statement: "fill",
+    reads: ["x"],
+    writes: List.filled_by(length, at => "o{at}") + ["last"],
+  })
+
+  report = unchecked.analyze([Trace { name: "wide", steps }], Settings { hidden: ["o*"] })
+  report.unchecked.count(each => report.reason(each)?.kind == :assertable("last")) == 100_001
+}
+
 fn passes(name: Str, check: fn() -> Bool fails unchecked.BadBranch) -> Bool {
   start = Clock.monotonic()
   is_right = check()
@@ -65,6 +97,8 @@ fn main() -> u8 {
     passes("a shared history", is_shared_history_counted),
     passes("separate values", are_separate_values_suggested),
     passes("a large suite", is_large_suite_covered),
+    passes("many reasons", are_reasons_quick),
+    passes("a wide step", is_wide_step_searched_once),
   ]
 
   if results.has(false) { 1 } else { 0 }
