@@ -1,16 +1,17 @@
 // The rules that compare two analyses: adding an assertion never shrinks the set of checked
-// statements, and asserting a suggestion does what it promised. The package's users can't import
-// this file.
+// statements, settings don't change it, and asserting a suggestion or a reason's location does what
+// it promised. The package's users can't import this file.
 
-part proofs/asserting
+part proofs/asserting, proofs/reasons
 
+import ./analysis/leftovers { stand_in_has_statement }
 import ./analysis/meaning {
-  are_best_in_turn, branches_point_back, checks, depends_on, fits_any, has_bearing, is_behind,
-  is_best, is_checked, is_executed, is_latest_write, is_leftover, is_promised, is_run_of,
-  leaves_value, would_cover,
+  are_best_in_turn, are_exhaustive, branches_point_back, checks, depends_on, fits_any, has_bearing,
+  is_assertable, is_behind, is_best, is_checked, is_executed, is_first_lead, is_latest_write,
+  is_leftover, is_promised, is_run_of, is_step_of, leaves_value, stands_for, would_cover,
 }
 import ./analysis/proofs/counting { count_is_at_most }
-import ./unchecked { Settings, Step, Suggestion, Trace, analyze }
+import ./unchecked { Run, Settings, Step, Suggestion, Trace, analyze }
 
 // Where a step ends up when another is inserted at `gap`.
 spec fn moved(at: Int, gap: Int) -> Int {
@@ -202,6 +203,7 @@ pub proof fn suggestions_keep_their_promises(
         before,
         after,
         first.unchecked,
+        first.excused,
         all[..count],
         settings.hidden,
       )
@@ -233,6 +235,7 @@ pub proof fn no_other_value_covers_more(
       and first.suggestions() returns all
       and analyze(after, settings) returns second {
     if count <= all.size and tries_another(before, after, all[..count], test_index, other) {
+      next_suggestion_covers_as_much(before, first.unchecked, all, count, settings.hidden)
       another_gains_what_it_would_cover(
         before,
         after,
@@ -252,4 +255,63 @@ pub spec fn gained(was_unchecked: [Text], checked: [Text], suggestions: [Suggest
   was_unchecked.count(
     statement => checked.has(statement) and not is_promised(suggestions, statement)
   )
+}
+
+pub proof fn settings_change_nothing_that_is_checked(
+  traces: List<Trace>,
+  settings: Settings,
+  statement: Text,
+) {
+  claim if analyze(traces) returns plain and analyze(traces, settings) returns report {
+    report.checked == plain.checked
+      and report.constant_assertions == plain.constant_assertions
+      and report.chain(statement) == plain.chain(statement)
+  }
+}
+
+pub proof fn just_the_suggested_are_assertable(
+  traces: List<Trace>,
+  settings: Settings,
+  statement: Text,
+) {
+  claim if analyze(traces, settings) returns report
+      and report.suggestions() returns all
+      and report.reason(statement) returns answer {
+    (answer is some(reason) and reason.kind is :assertable(_)) == is_promised(all, statement)
+  }
+
+  if analyze(traces, settings) returns report and report.suggestions() returns all {
+    promises_are_what_is_assertable(traces, report.unchecked, all, statement, settings.hidden)
+  }
+}
+
+// If I assert a reason's location at the end of its run's test, the statement becomes checked.
+pub proof fn reasons_keep_their_promises(
+  before: List<Trace>,
+  after: List<Trace>,
+  settings: Settings,
+  statement: Text,
+) {
+  require all_have_final_assertions(before, after)
+  claim if analyze(before, settings) returns first
+      and first.reason(statement) returns answer
+      and analyze(after, settings) returns second {
+    if answer is some(reason) and reason.kind is :assertable(location) | :hidden(location) {
+      if asserts(before[reason.run.trace].steps, after[reason.run.trace].steps, location) {
+        second.checked.has(statement)
+      }
+    }
+  }
+
+  if analyze(before, settings) returns first and first.reason(statement) returns answer {
+    if answer is some(reason) and reason.kind is :assertable(location) | :hidden(location) {
+      lead_checks_its_statement(
+        before,
+        after,
+        reason.run,
+        location,
+        if reason.kind is :hidden(_) { [] } else { settings.hidden },
+      )
+    }
+  }
 }

@@ -17,7 +17,7 @@ import ./analysis/meaning {
   is_in_given_order, is_in_running_order,
 }
 import ./analysis/patterns { matches_any }
-import ./analysis/reasons { Lead, is_reason_of }
+import ./analysis/reasons { Lead, are_leads, is_reason_of }
 import ./analysis/settings as configuring
 import ./analysis/suggestions as choosing
 import ./analysis/trace as recording
@@ -60,6 +60,14 @@ pub type Report {
   claim every statement: Text { @checked.has(statement) == @coverage.checked.has(statement) }
   claim has_no_repeats(@unchecked)
   claim are_constant_assertions(@constant_assertions, @traces, @traces.size)
+  claim are_leads(@leads, @traces, @traces.size, 0, [])
+  claim are_leads(@visible_leads else @leads, @traces, @traces.size, 0, @settings.hidden)
+  claim every statement: Text {
+    @unchecked.has(statement)
+      == (@leads.has(statement)
+        and not @coverage.checked.has(statement)
+        and not @excused_set.has(statement))
+  }
 
 // Analyzes one test, or a whole suite. A statement is checked if any of the tests checks it.
 pub fn analyze(take traces: List<Trace>, take settings: Settings = Settings {}) -> Report
@@ -124,14 +132,16 @@ pub fn analyze(take traces: List<Trace>, take settings: Settings = Settings {}) 
   recording.check_branches(traces)
   Findings { coverage, constant_assertions, leads } = examine(traces)
   executed = coverage.executed.keys()
-  checked = executed.filter(statement => coverage.checked.has(statement))
-  excused = executed.filter(
-    statement => matches_any(settings.excused, statement) and not coverage.checked.has(statement)
-  )
+  checked = select(executed, proof_only(traces), statement => coverage.checked.has(statement))
+  excused = select(executed, proof_only(traces), statement => {
+    matches_any(settings.excused, statement) and not coverage.checked.has(statement)
+  })
+
   excused_set = Set.of(excused)
-  unchecked = executed.filter(
-    statement => not coverage.checked.has(statement) and not excused_set.has(statement)
-  )
+  unchecked = select(executed, proof_only(traces), statement => {
+    not coverage.checked.has(statement) and not excused_set.has(statement)
+  })
+
   unused_hidden = patterns.unused_by_writes(settings.hidden, traces)
   unused_excused = patterns.unused_by_names(settings.excused, excused)
   visible_leads = if settings.hidden.is_empty() {
@@ -156,6 +166,21 @@ pub fn analyze(take traces: List<Trace>, take settings: Settings = Settings {}) 
   }
 }
 
+// This is a plain filter, whose claims keep `analyze`'s proof short.
+fn select(
+  statements: [Text],
+  traces: ProofOnly<List<Trace>>,
+  keep: pure fn(Text) -> Bool,
+) -> List<Text> {
+  proved require has_no_repeats(statements) and is_in_running_order(statements, traces)
+  claim has_no_repeats(result) and is_in_running_order(result, traces)
+  claim every statement: Text {
+    result.has(statement) == (statements.has(statement) and keep(statement))
+  }
+
+  statements.filter(keep)
+}
+
 // The part of an analysis that never sees the settings.
 data Findings { coverage: Coverage, constant_assertions: List<Run>, leads: Map<Text, Lead> }
 
@@ -163,11 +188,13 @@ fn examine(traces: [Trace]) -> Findings {
   proved require every trace in traces { branches_point_back(trace.steps) }
   claim result.coverage.is_of(traces, traces.size)
   claim are_constant_assertions(result.constant_assertions, traces, traces.size)
+  claim are_leads(result.leads, traces, traces.size, 0, [])
 
   var coverage = Coverage {}, constant_assertions = List<Run>(), leads = Map<Text, Lead>()
   for index, trace in traces {
     invariant coverage.is_of(traces, index)
     invariant are_constant_assertions(constant_assertions, traces, index)
+    invariant are_leads(leads, traces, index, 0, [])
 
     found = dependencies.find(trace.steps)
     coverage.add(traces, index, influence.find_routes(trace.steps, found.inputs))
@@ -206,7 +233,13 @@ pub fn Report.reason(self, statement: Str) -> Reason? {
 
   if @coverage.checked.has(statement) or @excused_set.has(statement) { return none }
   overall = try @leads.get(statement)
-  reasons.explain(@traces, statement, @visible_lead(statement), overall)
+  reasons.explain(
+    @traces,
+    statement,
+    @visible_lead(statement),
+    overall,
+    proof_only(@settings.hidden),
+  )
 }
 
 fn Report.visible_lead(self, statement: Str) -> Lead {
@@ -224,6 +257,7 @@ pub fn Report.suggestions(self) -> List<Suggestion> {
   claim terminates
   claim are_best_in_turn(result, @traces, @unchecked, @settings.hidden)
   claim are_exhaustive(result, @traces, @unchecked, @settings.hidden)
+  claim every each in result { not fits_any(@settings.hidden, each.location) }
 
   choosing.choose(@traces, @unchecked, @settings.hidden)
 }

@@ -40,16 +40,49 @@ fn matches_one_of(pattern: Text, names: [Text]) -> Bool {
 fn matches(pattern: [u8], name: [u8]) -> Bool {
   claim result == fits(pattern, name, 0, 0)
 
+  proof literal_fits(pattern, name, 0, pattern.find('*') else pattern.size, 0)
   var star = pattern.find('*') else return pattern == name
   if not name.starts_with(pattern[..star]) { return false }
   var matched = star
   while pattern[star + 1..].find('*') is some(length) {
+    invariant 0 <= star < pattern.size and pattern[star] == '*' and 0 <= matched <= name.size
+    invariant fits(pattern, name, 0, 0) == fits(pattern, name, star, matched)
     decreases pattern.size - star
 
+    proof part_fits(pattern, name, star, star + 1 + length, matched)
     skipped = name[matched..].find_bytes(pattern[star + 1..star + 1 + length]) else return false
     matched += skipped + length
     star += 1 + length
   }
 
+  proof part_fits(pattern, name, star, pattern.size, matched)
   name[matched..].ends_with(pattern[star + 1..])
+}
+
+proof fn literal_fits(pattern: [u8], name: [u8], from: Int, end: Int, at: Int) {
+  require 0 <= from <= end <= pattern.size and 0 <= at <= name.size
+  require every each in from..end { pattern[each] != '*' }
+  claim fits(pattern, name, from, at)
+    == (appears_at(name, pattern[from..end], at) and fits(pattern, name, end, at + end - from))
+  decreases end - from
+
+  if from < end and at < name.size { literal_fits(pattern, name, from + 1, end, at + 1) }
+}
+
+// A star and the part after it fit if that part is somewhere ahead, and the rest fits from there.
+proof fn part_fits(pattern: [u8], name: [u8], star: Int, end: Int, at: Int) {
+  require 0 <= star < end <= pattern.size and 0 <= at <= name.size
+  require pattern[star] == '*' and every each in star + 1..end { pattern[each] != '*' }
+
+  spec literal = pattern[star + 1..end]
+  claim fits(pattern, name, star, at) == any next in at..name.size + 1 {
+    appears_at(name, literal, next) and fits(pattern, name, end, next + literal.size)
+  }
+
+  prove every next in at..name.size + 1 {
+    fits(pattern, name, star + 1, next)
+      == (appears_at(name, literal, next) and fits(pattern, name, end, next + literal.size))
+  } by {
+    literal_fits(pattern, name, star + 1, end, next)
+  }
 }

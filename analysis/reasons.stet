@@ -1,11 +1,11 @@
 // Says why a statement is unchecked, and which test to go to.
 
-import ./dependencies { Dependencies }
+import ./dependencies { Dependencies, are_inputs_of, are_last_writers }
 import ./meaning {
   branches_point_back, fits_any, is_assertable, is_executed, is_first_lead, is_run_of, is_step_of,
-  ran_before,
+  ran_before, reached_before,
 }
-import ./outlets { Outlet }
+import ./outlets { Outlet, is_outlet_of }
 import ./trace { Run, Trace }
 
 // Asserting the location at the end of the run's test would check the statement. It's `hidden` if
@@ -31,6 +31,43 @@ pub spec fn is_reason_of(reason: Reason, traces: [Trace], statement: Text, hidde
 // A statement's first run that has an outlet, or else its first run of all.
 pub data Lead { trace: Size, step: Size, outlet: Outlet? }
 
+// Whether this is a statement's lead, among the runs before this step of this trace.
+pub spec fn Lead.is_for(
+  self,
+  statement: Text,
+  traces: [Trace],
+  trace: Int,
+  step: Int,
+  hidden: [Text],
+) -> Bool {
+  if @trace >= traces.size { return false }
+  steps = traces[@trace].steps
+  @step < steps.size
+    and is_run_of(steps[@step], statement)
+    and is_outlet_of(@outlet, steps, @step, hidden)
+    and if @outlet is none {
+      not ran_before(traces, statement, @trace, @step)
+        and not reached_before(traces, statement, trace, step, hidden)
+    } else {
+      not reached_before(traces, statement, @trace, @step, hidden)
+    }
+}
+
+pub spec fn are_leads(
+  leads: Map<Text, Lead>,
+  traces: [Trace],
+  trace: Int,
+  step: Int,
+  hidden: [Text],
+) -> Bool {
+  every statement: Text {
+    leads.has(statement) == ran_before(traces, statement, trace, step)
+      and if leads.get(statement) is some(lead) {
+        lead.is_for(statement, traces, trace, step, hidden)
+      }
+  }
+}
+
 // Adds the trace at `index`, which has to be the next one.
 pub fn add_leads(
   edit leads: Map<Text, Lead>,
@@ -39,11 +76,16 @@ pub fn add_leads(
   found: Dependencies,
   hidden: [Text],
 ) {
-  proved require index < traces.size
+  proved require index < traces.size and are_leads(leads, traces, index, 0, hidden)
+  proved require are_inputs_of(found.inputs, traces[index].steps)
+  proved require are_last_writers(found.last_writers, traces[index].steps, traces[index].steps.size)
+  claim are_leads(leads, traces, index + 1, 0, hidden)
 
   steps = traces[index].steps
   reached = outlets.find(steps, found, hidden)
   for at, step in steps {
+    invariant are_leads(leads, traces, index, at, hidden)
+
     if step.is_test_code { continue }
     lead = Lead { trace: index, step: at, outlet: reached[at] }
     edit known = leads.get_or_insert(step.statement, lead)
@@ -53,9 +95,12 @@ pub fn add_leads(
 
 pub fn find_leads(traces: [Trace], hidden: [Text]) -> Map<Text, Lead> {
   proved require every trace in traces { branches_point_back(trace.steps) }
+  claim are_leads(result, traces, traces.size, 0, hidden)
 
   var leads = Map<Text, Lead>()
   for index, trace in traces {
+    invariant are_leads(leads, traces, index, 0, hidden)
+
     add_leads(edit leads, traces, index, dependencies.find(trace.steps), hidden)
   }
 
@@ -63,7 +108,17 @@ pub fn find_leads(traces: [Trace], hidden: [Text]) -> Map<Text, Lead> {
 }
 
 // `visible` is a statement's lead to the values that aren't hidden, and `overall` to any value.
-pub fn explain(traces: [Trace], statement: Text, visible: Lead, overall: Lead) -> Reason {
+pub fn explain(
+  traces: [Trace],
+  statement: Text,
+  visible: Lead,
+  overall: Lead,
+  hidden: ProofOnly<List<Text>>,
+) -> Reason {
+  proved require visible.is_for(statement, traces, traces.size, 0, hidden)
+  proved require overall.is_for(statement, traces, traces.size, 0, [])
+  claim is_reason_of(result, traces, statement, hidden)
+
   if visible.location(traces) is some(location) {
     return Reason { kind: :assertable(location), run: visible.run(statement) }
   }
@@ -78,6 +133,9 @@ pub fn explain(traces: [Trace], statement: Text, visible: Lead, overall: Lead) -
 }
 
 fn Lead.location(self, traces: [Trace]) -> Text? {
+  proved require @trace < traces.size
+    and if @outlet is some(outlet) { outlet.is_in(traces[@trace].steps) }
+
   outlet = try @outlet
   traces[@trace].steps[outlet.step].writes[outlet.position]
 }

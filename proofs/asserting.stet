@@ -122,6 +122,7 @@ proof fn following_checks_what_was_promised(
   before: [Trace],
   after: [Trace],
   unchecked: [Text],
+  excused: [Text],
   suggestions: [Suggestion],
   hidden: [Text],
 ) {
@@ -129,12 +130,15 @@ proof fn following_checks_what_was_promised(
   require follows(before, after, suggestions)
     and are_best_in_turn(suggestions, before, unchecked, hidden)
   require every statement: Text {
-    if is_executed(before, statement) { is_checked(before, statement) or unchecked.has(statement) }
+    if is_executed(before, statement) {
+      is_checked(before, statement) or unchecked.has(statement) or excused.has(statement)
+    }
   }
 
   claim every statement: Text {
-    is_checked(after, statement)
-      == (is_checked(before, statement) or is_promised(suggestions, statement))
+    excused.has(statement)
+      or is_checked(after, statement)
+        == (is_checked(before, statement) or is_promised(suggestions, statement))
   }
 
   prove every index, trace in before {
@@ -148,11 +152,32 @@ proof fn following_checks_what_was_promised(
   }
 
   prove every statement: Text {
-    is_checked(after, statement)
-      == (is_checked(before, statement) or is_promised(suggestions, statement))
+    excused.has(statement)
+      or is_checked(after, statement)
+        == (is_checked(before, statement) or is_promised(suggestions, statement))
   } by {
     suite_checks_what_is_behind(before, after, statement)
     promises_are_what_is_behind(before, unchecked, suggestions, statement, hidden)
+  }
+}
+
+proof fn next_suggestion_covers_as_much(
+  traces: [Trace],
+  unchecked: [Text],
+  all: [Suggestion],
+  count: Int,
+  hidden: [Text],
+) {
+  require are_best_in_turn(all, traces, unchecked, hidden)
+  require are_exhaustive(all, traces, unchecked, hidden) and 0 <= count <= all.size
+  claim are_best_in_turn(all[..count], traces, unchecked, hidden)
+  claim every trace in traces {
+    every at in 0..trace.steps.size {
+      if leaves_value(trace.steps, at, hidden) {
+        would_cover(trace.steps, at, unchecked, all[..count]).size
+          <= if count < all.size { all[count].covers.size } else { 0 }
+      }
+    }
   }
 }
 

@@ -1,0 +1,108 @@
+// Why reasons agree with the suggestions, and with what an assertion then checks.
+
+part of proved
+
+proof fn influence_carries_on(steps: [Step], later: Int, earlier: Int, at: Int) {
+  require stands_for(steps, earlier, at) and depends_on(steps, later, earlier)
+  claim stands_for(steps, later, at)
+  decreases earlier - at
+
+  prove every next in at + 1..earlier + 1 {
+    if depends_on(steps, next, at) and stands_for(steps, earlier, next) {
+      stands_for(steps, later, at)
+    }
+  } by {
+    influence_carries_on(steps, later, earlier, next)
+  }
+}
+
+spec fn has_run_behind(steps: [Step], statement: Text, later: Int) -> Bool {
+  any at, step in steps { is_run_of(step, statement) and stands_for(steps, later, at) }
+}
+
+proof fn what_is_behind_has_a_run(steps: [Step], statement: Text, later: Int) {
+  require is_behind(steps, statement, later)
+  claim has_run_behind(steps, statement, later)
+  decreases later
+
+  prove every earlier in 0..later {
+    if depends_on(steps, later, earlier) and is_behind(steps, statement, earlier) {
+      has_run_behind(steps, statement, later)
+    }
+  } by {
+    what_is_behind_has_a_run(steps, statement, earlier)
+    prove every at in 0..steps.size {
+      if stands_for(steps, earlier, at) { stands_for(steps, later, at) }
+    } by {
+      influence_carries_on(steps, later, earlier, at)
+    }
+  }
+}
+
+spec fn is_behind_a_value(steps: [Step], statement: Text, hidden: [Text]) -> Bool {
+  any at in 0..steps.size {
+    leaves_value(steps, at, hidden) and is_behind(steps, statement, at)
+  }
+}
+
+proof fn assertable_is_behind_a_value(traces: [Trace], statement: Text, hidden: [Text]) {
+  claim is_assertable(traces, statement, hidden)
+    == any trace in traces { is_behind_a_value(trace.steps, statement, hidden) }
+
+  prove every trace in traces {
+    every later in 0..trace.steps.size {
+      is_behind(trace.steps, statement, later) == has_run_behind(trace.steps, statement, later)
+    }
+  } by {
+    if is_behind(trace.steps, statement, later) {
+      what_is_behind_has_a_run(trace.steps, statement, later)
+    }
+
+    prove every at, step in trace.steps {
+      if is_run_of(step, statement) and stands_for(trace.steps, later, at) {
+        is_behind(trace.steps, statement, later)
+      }
+    } by {
+      stand_in_has_statement(trace.steps, later, at, statement)
+    }
+  }
+}
+
+proof fn promises_are_what_is_assertable(
+  traces: [Trace],
+  unchecked: [Text],
+  suggestions: [Suggestion],
+  statement: Text,
+  hidden: [Text],
+) {
+  require are_best_in_turn(suggestions, traces, unchecked, hidden)
+  require are_exhaustive(suggestions, traces, unchecked, hidden)
+  claim is_promised(suggestions, statement)
+    == (unchecked.has(statement) and is_assertable(traces, statement, hidden))
+
+  assertable_is_behind_a_value(traces, statement, hidden)
+  promises_are_what_is_behind(traces, unchecked, suggestions, statement, hidden)
+}
+
+proof fn lead_checks_its_statement(
+  before: [Trace],
+  after: [Trace],
+  run: Run,
+  location: Text,
+  hidden: [Text],
+) {
+  require every trace in before { branches_point_back(trace.steps) }
+  require all_have_final_assertions(before, after) and is_step_of(run, before)
+  require is_run_of(before[run.trace].steps[run.step], run.statement)
+  require is_first_lead(run, location, before, hidden)
+
+  spec steps = before[run.trace].steps
+  claim if asserts(steps, after[run.trace].steps, location) { is_checked(after, run.statement) }
+
+  final_assertions_check_what_is_behind(steps, after[run.trace].steps, run.statement)
+  prove every writer in 0..steps.size {
+    if stands_for(steps, writer, run.step) { is_behind(steps, run.statement, writer) }
+  } by {
+    stand_in_has_statement(steps, writer, run.step, run.statement)
+  }
+}
