@@ -192,6 +192,7 @@ fn examine(traces: [Trace]) -> Findings {
 
   var coverage = Coverage {}, constant_assertions = List<Run>(), leads = Map<Text, Lead>()
   for index, trace in traces {
+    // Each finding is right for the traces so far.
     invariant coverage.is_of(traces, index)
     invariant are_constant_assertions(constant_assertions, traces, index)
     invariant are_leads(leads, traces, index, 0, [])

@@ -63,6 +63,7 @@ pub fn find(
       if wanted { is_stood_for(leftovers, steps, step) }
     }
 
+    // No value that could be suggested has been passed over.
     invariant every done in at..steps.size {
       if leaves_value(steps, done, hidden) { is_wanted[done] }
     }

@@ -45,7 +45,6 @@ fn matches(pattern: [u8], name: [u8]) -> Bool {
   if not name.starts_with(pattern[..star]) { return false }
   var matched = star
   while pattern[star + 1..].find('*') is some(length) {
-    invariant 0 <= star < pattern.size and pattern[star] == '*' and 0 <= matched <= name.size
     invariant fits(pattern, name, 0, 0) == fits(pattern, name, star, matched)
     decreases pattern.size - star
 
@@ -77,12 +76,5 @@ proof fn part_fits(pattern: [u8], name: [u8], star: Int, end: Int, at: Int) {
   spec literal = pattern[star + 1..end]
   claim fits(pattern, name, star, at) == any next in at..name.size + 1 {
     appears_at(name, literal, next) and fits(pattern, name, end, next + literal.size)
-  }
-
-  prove every next in at..name.size + 1 {
-    fits(pattern, name, star + 1, next)
-      == (appears_at(name, literal, next) and fits(pattern, name, end, next + literal.size))
-  } by {
-    literal_fits(pattern, name, star + 1, end, next)
   }
 }

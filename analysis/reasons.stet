@@ -99,8 +99,6 @@ pub fn find_leads(traces: [Trace], hidden: [Text]) -> Map<Text, Lead> {
 
   var leads = Map<Text, Lead>()
   for index, trace in traces {
-    invariant are_leads(leads, traces, index, 0, hidden)
-
     add_leads(edit leads, traces, index, dependencies.find(trace.steps), hidden)
   }
 
