@@ -2,7 +2,7 @@
 
 A test can run every line and assert almost nothing. Give this Stet package the traces of your tests, and it follows data and control dependencies backward from their assertions, to find:
 
-- the statements that ran but had no bearing on anything that was checked
+- the statements that ran but had no bearing on anything that was checked, and why
 - for each checked statement, a chain of steps that leads to an assertion
 - the assertions that depend only on the test's own constants
 - the leftover values whose checking would cover the most
@@ -47,51 +47,79 @@ A `Trace` has one test's steps, in the order that they ran. Only a step's `state
 | `is_assertion` | Whether the step checks what it reads. |
 | `is_test_code` | Whether the statement is the test's own. **Set this, or the test's constants count as the program's.** Test code carries influence, but isn't listed as checked or unchecked. |
 
-`analyze` takes a list of traces, and fails with `BadBranch` if a branch isn't an earlier step. A statement is checked if any test checks it.
+`analyze` takes a list of traces and optional settings, and fails with `BadBranch` if a branch isn't an earlier step. A statement is checked if any test checks it.
 
 | A report's member | What it gives |
 |-|-|
-| `checked`, `unchecked` | The program's statements, in the order that they first ran. |
+| `checked`, `unchecked`, `excused` | The program's statements, in the order that they first ran. |
+| `reason(statement)` | Why the statement is unchecked (see below), or none for any other name. |
 | `chain(statement)` | A shortest chain from the statement to an assertion, or none if it isn't checked. Each `Run` in it has a `trace`, a `step` and a `statement`. |
 | `constant_assertions` | A `Run` for each assertion that saw nothing but test constants, every time that a test ran it. |
 | `suggestions()` | Locations to assert at the end of a test. The first `covers` the most unchecked statements, and each later one the most of those that remain. |
-| `summary()` | All of that but the chains, as text, with a line for each finding. A line break or a control character in a name is shown as an escape, such as `\u{a}`. |
-| `traces` | The traces that you gave it. |
+| `unused_hidden`, `unused_excused` | The hidden patterns that match no location that any step writes, and the excused patterns that match no excused statement. Each is listed once, in the order given. |
+| `summary()` | All of that but the chains, as text, with a line for each finding. Checked and excused statements are only counted. A line break or a control character in a name or a pattern is shown as an escape, such as `\u{a}`. |
+| `traces`, `settings` | What you gave it. |
 
-It knows only what the traces say. A statement that matters because of what it skipped, such as an `if` that didn't overwrite a value, is unchecked unless a step names it as its `branch`. And a suggestion may name a local variable that the test can't reach, unless you record the end of its scope as a write by test code.
+It knows only what the traces say. A statement that matters because of what it skipped, such as an `if` that didn't overwrite a value, is unchecked unless a step names it as its `branch`.
+
+## Settings
+
+    settings = unchecked.Settings { hidden: ["call*.*", "*._*"], excused: ["log.py:*"] }
+    report = unchecked.analyze(traces, settings)
+
+- `hidden` matches the locations that a test can't reach, such as a finished call's locals and private fields. They're never suggested.
+- `excused` matches the statements that need no check, such as logging. One that isn't checked is listed as excused instead of unchecked, and no suggestion lists or counts it. One that's checked stays checked.
+
+Both default to empty, and what they match still carries influence. A pattern matches a whole name. `*` stands for any characters, or none. Every other character stands for itself, and case matters.
+
+## Reasons
+
+A `Reason` has a `kind`, which is the first of these that holds for any of the statement's runs, and the first `run` for which it holds.
+
+| Kind | What would check the statement |
+|-|-|
+| `:assertable(location)` | Asserting that location at the end of the run's test. |
+| `:hidden(location)` | The same, but the location is hidden. |
+| `:lost` | No value that's left at a test's end. |
+
+If the run reached several locations of that kind, the one with the latest write is given, and then that step's first.
 
 ## The demo
 
-`Trace` can be read from JSON, so the tracer can be in any language. demo/main.stet reads such a file, and prints its summary and the chains that you ask for.
+`Trace` and `Settings` can be read from JSON, so the tracer can be in any language. demo/main.stet reads such files, and prints the summary and the chains that you ask for. It refuses unknown fields.
 
     stet build demo/main.stet -o tmp/demo
     tmp/demo demo/cart.json "cart:1 total = price"
+    tmp/demo --settings demo/settings.json demo/cart.json
 
 ## What's proved
 
-These hold for any traces. The terms are defined in analysis/meaning.stet and at the top of analysis/constants.stet, and the rules that compare two analyses are in proved.stet.
+These hold for any traces and settings. The terms are defined in analysis/meaning.stet and at the tops of analysis/constants.stet and analysis/reasons.stet, and the rules that compare two analyses are in proved.stet.
 
-- `analyze`, `chain`, `suggestions` and `summary` always end, and never panic, unless memory runs out.
+- `analyze`, `chain`, `reason`, `suggestions` and `summary` always end, and never panic, unless memory runs out.
 - Traces are refused exactly when a branch isn't an earlier step, and `BadBranch` names the first such branch.
 - A read depends on the latest earlier write to its location in the same test, and on no other.
 - A statement of the program is reported as checked exactly when one of its runs is an assertion, or one depends on it through reads and branches.
-- Every statement of the program that ran is either checked or unchecked, never both, and nothing else is listed. Each is listed once, in the order that they first ran.
-- Adding an assertion anywhere, turning a step into one, or adding tests at the end never makes a checked statement unchecked. This leaves out an added assertion that overwrites a value without reading it, when a later step had read that value. There a statement can become unchecked (see NOTES.md).
+- Every statement of the program that ran is exactly one of checked, unchecked and excused, and nothing else is listed. It's excused exactly when it isn't checked and matches an excused pattern. Each is listed once, in the order that they first ran.
+- Patterns match as described above, byte by byte, and the lists of unused patterns are as the table says.
+- Settings never change the checked statements, their chains or the constant assertions.
+- Adding an assertion anywhere, turning a step into one, or adding tests at the end never makes a checked statement unchecked or excused. This leaves out an added assertion that overwrites a value without reading it, when a later step had read that value. There a statement can become unchecked (see NOTES.md).
 - Just the checked statements have chains. Each starts at a run of its statement, follows real dependencies and ends at an assertion. No chain in any test is shorter, and none that's as short starts earlier.
 - An assertion is reported as constant exactly when, each time that the test ran it, it depended on no statement of the program and no value from before the trace. It's listed once for that test, at its first run, and the list is in the order that those ran.
-- Each suggestion names a value that's left when its test ends, and lists just the unchecked statements behind it that no earlier suggestion lists. That list is never empty. No leftover of any test would add more, ties go as NOTES.md says, and after the last suggestion none would add any.
-- If you assert the first few suggestions and analyze again, the statements that become checked are just those that they listed. If you assert any other location in place of the next one, you check no more of the remaining statements than that one listed. Both are about assertions that are test code at the end of a test, write nothing and have no branch. Nothing says that fewer assertions couldn't cover as much.
+- Each suggestion names a value that's left when its test ends and isn't hidden, and lists just the unchecked statements behind it that no earlier suggestion lists. That list is never empty. No such value of any test would add more, ties go as NOTES.md says, and after the last suggestion none would add any.
+- If you assert the first few suggestions and analyze again, the statements that become checked are just those that they listed, apart from excused ones. If you assert any other location that isn't hidden in place of the next one, you check no more of the remaining unchecked statements than that one listed. Both are about assertions that are test code at the end of a test, write nothing and have no branch. Nothing says that fewer assertions couldn't cover as much.
+- Just the unchecked statements have reasons, each with the kind, the run and the location described above. A statement is called assertable exactly when a suggestion lists it. If you assert a reason's location at the end of its test, with an assertion of that same sort, the statement becomes checked.
 
 The release of a project that adds the package repeats the proofs that rule out panics, which takes about half a minute the first time. Such a project can say `must terminate`, and can prove `claim never panics` of a function that calls the package. But `must not panic` there is refused, since it doesn't use the package's claims.
 
 ## What's only tested
 
-The summary's text and its escapes, reading traces from JSON and the demo have example tests. The demo has one index that's checked at run time.
+The summary's text and its escapes, reading traces and settings from JSON and the demo have example tests. The demo isn't proved free of panics.
 
-The lists, the chains' lengths and starts, the constant assertions and the suggestions are also compared with a slow model on random suites, in case a definition in analysis/meaning.stet is wrong.
+The lists, the chains' lengths and starts, the constant assertions, the suggestions, the reasons and the unused patterns are also compared with a slow model on random suites and settings, in case a definition in analysis/meaning.stet is wrong. The model matches patterns by characters, which tests that matching bytes comes to the same.
 
-Speed and memory are only tested and measured. A million steps take half a second to analyze.
+Speed and memory are only tested and measured. A million steps take up to half a second to analyze. That includes working out the reasons, so `reason` only looks one up. One match takes linear time, but each pattern is tried on each name, so 100 hidden patterns add about 6 seconds to the analysis and summary of a million locations.
 
-`suggestions()` and `summary()` need memory in proportion to the traces, which is a few hundred bytes a step and about a kilobyte a test. test/growth.stet holds suites of many shapes to 1,000 bytes a step. Their time can grow faster, since each 64 unchecked statements make two passes over the steps that they reach. With 10,000 of them behind each of a million steps, as in test/large.stet, that takes about 5 seconds.
+`analyze`, `suggestions()` and `summary()` each need memory in proportion to what you give them, which is a few hundred bytes a step and about a kilobyte a test. The summary's own text is extra, since it can repeat a long name on many lines. test/growth.stet holds suites of many shapes to 1,000 bytes a step. The time for suggestions, and so for the summary, can grow faster, since each 64 unchecked statements make two passes over the steps that they reach. With 10,000 of them behind each of a million steps, as in test/large.stet, that takes about 5 seconds.
 
 slow/caller.sh releases the example above in a project of its own. The gate doesn't run it, so run it after you change a proof.
