@@ -69,7 +69,8 @@ pub type Report {
         and not @excused_set.has(statement))
   }
 
-// Analyzes one test, or a whole suite. A statement is checked if any of the tests checks it.
+// Analyzes one test, or a whole suite. A statement is checked if any test that isn't quarantined
+// checks it.
 pub fn analyze(take traces: List<Trace>, take settings: Settings = Settings {}) -> Report
     fails BadBranch {
   claim never panics

@@ -110,6 +110,7 @@ pub fn Coverage.add(edit self, traces: [Trace], index: Size, take routes: List<R
     }
 
     @executed.add(step.statement)
+    if traces[index].is_quarantined { continue }
     length = routes[at]?.length else continue
     if @checked.get(step.statement) is some(known) and known.length <= length { continue }
     @checked[step.statement] = Start { trace: index, step: at, length }

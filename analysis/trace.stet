@@ -21,7 +21,13 @@ pub data Step {
 }
 
 // The steps of one test, in the order that they ran.
-pub data Trace { name: Text, steps: List<Step> }
+pub data Trace {
+  name: Text,
+  steps: List<Step>,
+
+  // Whether the test's failures are ignored. Its statements still ran, but it checks none of them.
+  is_quarantined: Bool = false,
+}
 
 pub Step is Json
 pub Trace is Json

@@ -110,3 +110,21 @@ test "misspelled or missing settings are refused" with scenarios {
     }
   })
 }
+
+test "a trace's quarantine mark is true or false" with scenarios {
+  scenarios.run(main, autostart: false, () => {
+    steps = `"steps": [{"statement": "guard", "reads": ["n"], "is_assertion": true}]`
+    for (mark, count) in [("true", 0), ("false", 1)] {
+      write_file("t.json", `[{"name": "t", "is_quarantined": ` + mark + ", " + steps + "}]")
+      result = run_command("t.json")
+      expect result.exit_code == 0
+        and result.stdout.lines()[0] == "Checked {count} of the 1 statement that ran."
+    }
+
+    write_file("t.json", `[{"name": "t", "is_quarantined": "yes", ` + steps + "}]")
+    result = run_command("t.json")
+    expect result.exit_code == 1
+      and result.stdout == ""
+      and result.stderr.contains("is_quarantined")
+  })
+}

@@ -56,6 +56,12 @@ pub fn random_suite(seed: u64, max_steps: Size = 14, statements: Size = 12) -> L
   suite(tests)
 }
 
+// Quarantines each test with even odds, so a small suite often has all or none of them marked.
+pub fn randomly_quarantined(traces: [Trace], seed: u64) -> List<Trace> {
+  var rng = random.new(seed +% 1)
+  traces.map(trace => Trace { ..trace, is_quarantined: rng.below(2) == 0 })
+}
+
 // Makes up settings that match some of a random suite's names, or all or none of them.
 pub fn random_settings(seed: u64) -> Settings {
   var rng = random.new(~seed)

@@ -1,5 +1,5 @@
-// A slow, plain version of the analysis, written from SPEC.md and the rules for settings and
-// reasons. It calls none of the package's code.
+// A slow, plain version of the analysis, written from SPEC.md and the rules for settings, reasons
+// and quarantined tests. It calls none of the package's code.
 
 import unchecked { Reason, Run, Settings, Step, Suggestion, Trace }
 
@@ -41,7 +41,7 @@ pub fn statements_behind(steps: [Step], start: Int) -> List<Text> {
 
 pub fn checked(traces: [Trace]) -> Set<Text> {
   var statements = Set<Text>()
-  for trace in traces {
+  for trace in traces.filter(each => not each.is_quarantined) {
     for at, step in trace.steps {
       if step.is_assertion { statements.extend(statements_behind(trace.steps, at)) }
     }
@@ -76,10 +76,16 @@ fn distance(steps: [Step], start: Int) -> Int? {
   none
 }
 
+pub fn shortest_chain_size(traces: [Trace], statement: Str) -> Int? {
+  trusted = traces.filter(trace => not trace.is_quarantined)
+  trusted.filter_map(trace => chain_size(trace.steps, statement)).min()
+}
+
 // Finds the first run of a statement that's as near to an assertion as any.
 pub fn chain_start(traces: [Trace], statement: Str) -> Run? {
-  size = try traces.filter_map(trace => chain_size(trace.steps, statement)).min()
+  size = try shortest_chain_size(traces, statement)
   for index, trace in traces {
+    if trace.is_quarantined { continue }
     for at, step in trace.steps {
       if step.statement != statement or step.is_test_code { continue }
       if distance(trace.steps, at) == size - 1 { return Run { trace: index, step: at, statement } }

@@ -1,0 +1,87 @@
+import unchecked { BadBranch, Run, Settings, Step, Trace, analyze }
+import ./helpers { assertion, random_settings, random_suite, randomly_quarantined, run, set_up }
+import ./model
+
+fn flaky(steps: List<Step>) -> Trace { Trace { name: "flaky", steps, is_quarantined: true } }
+
+fn steady(steps: List<Step>) -> Trace { Trace { name: "steady", steps } }
+
+// Gives the test and the step of each run in a statement's chain.
+fn links(traces: List<Trace>, statement: Str) -> List<(Size, Size)>? {
+  analyze(traces).chain(statement).map(chain => chain.map(link => (link.trace, link.step)))
+}
+
+test "a quarantined test's statements ran, but it checks none of them" {
+  steps: List<Step> = [run("a", writes: "x"), assertion("x"), set_up("reset", writes: "x")]
+  report = analyze([flaky(steps)])
+  expect report.checked == [] and report.unchecked == ["a"] and report.chain("a") is none
+
+  unmarked = each(steady(steps), Trace { ..flaky(steps), is_quarantined: false })
+  expect analyze([unmarked]).checked == ["a"]
+  expect links([unmarked], "a") == [(0, 0), (0, 1)]
+}
+
+test "a statement that another test checks has its chain there, even if that's longer" {
+  short: List<Step> = [run("a", writes: "x"), assertion("x")]
+  long = steady([run("b", writes: "w"), run("a", "w", "x"), run("c", "x", "y"), assertion("y")])
+  expect analyze([flaky(short), long]).checked == ["a", "b", "c"]
+  expect links([flaky(short), long], "a") == [(1, 1), (1, 2), (1, 3)]
+  expect links([long, flaky(short)], "a") == [(0, 1), (0, 2), (0, 3)]
+  expect links([steady(short), long], "a") == [(0, 0), (0, 1)]
+}
+
+test "in a quarantined test, an assertion of the program doesn't check itself" {
+  steps: List<Step> = [Step { statement: "guard", reads: ["n"], is_assertion: true }]
+  expect analyze([flaky(steps)]).unchecked == ["guard"]
+
+  settings = Settings { excused: ["guard"] }
+  marked = analyze([flaky(steps)], settings)
+  expect marked.excused == ["guard"] and marked.unused_excused == []
+
+  unmarked = analyze([steady(steps)], settings)
+  expect unmarked.checked == ["guard"] and unmarked.unused_excused == ["guard"]
+}
+
+test "a quarantined test's constant assertions are listed, and its bad branch is refused" {
+  constant = set_up("five", writes: "n")
+  expect analyze([flaky([constant, assertion("n")])]).constant_assertions
+    == [Run { trace: 0, step: 1, statement: "assert n" }]
+  expect analyze([flaky([constant, assertion("n", branch: 1)])]) fails BadBranch {
+    trace: 0,
+    step: 1,
+    branch: 1,
+  }
+}
+
+test "a write in a quarantined test uses a hidden pattern" {
+  report = analyze([flaky([run("a", writes: "_h")])], Settings { hidden: ["_*", "tmp*"] })
+  expect report.unused_hidden == ["tmp*"]
+}
+
+test "with quarantined tests, the lists and the chains are the model's" (seed: u64) {
+  // With 3 statements, most have runs in several tests that tie.
+  traces = randomly_quarantined(random_suite(seed, statements: each(3, 12)), seed)
+  settings = random_settings(seed)
+  report = analyze(traces, settings)
+  checked = model.checked(traces)
+  expect report.checked == model.executed(traces).filter(statement => checked.has(statement))
+  expect report.unchecked == model.unchecked_statements(traces, settings)
+  expect report.excused == model.excused(traces, settings)
+  for statement in model.executed(traces) {
+    chain = report.chain(statement)
+    expect chain?.first() == model.chain_start(traces, statement)
+    expect chain?.size == model.shortest_chain_size(traces, statement)
+  }
+}
+
+test "quarantining checks nothing new, and keeps what ran and what's constant" (seed: u64) {
+  before = analyze(randomly_quarantined(random_suite(seed), seed))
+  for index in 0..before.traces.size {
+    var traces = before.traces
+    traces[index].is_quarantined = true
+    after = analyze(traces)
+    expect Set.of(before.checked).has_all(Set.of(after.checked))
+    expect Set.of(after.checked + after.unchecked) == Set.of(before.checked + before.unchecked)
+    expect after.constant_assertions == before.constant_assertions
+  }
+}
