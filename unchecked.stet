@@ -253,7 +253,7 @@ fn Report.visible_lead(self, statement: Str) -> Lead {
 // Works out which leftover values to assert. The first covers the most unchecked statements, each
 // later one covers the most of those that remain, and together they cover all that leftovers can.
 // A tie goes to the earlier test, and then to the value that was written later. Hidden locations
-// are left out.
+// and quarantined tests are left out.
 pub fn Report.suggestions(self) -> List<Suggestion> {
   claim never panics
   claim terminates

@@ -82,7 +82,14 @@ pub fn add_leads(
   claim are_leads(leads, traces, index + 1, 0, hidden)
 
   steps = traces[index].steps
-  reached = outlets.find(steps, found, hidden)
+
+  // Asserting a value in a quarantined test would check nothing, so no step there has an outlet.
+  reached: List<Outlet?> = if traces[index].is_quarantined {
+    List.filled(steps.size, none)
+  } else {
+    outlets.find(steps, found, hidden)
+  }
+
   for at, step in steps {
     invariant are_leads(leads, traces, index, at, hidden)
 

@@ -120,7 +120,12 @@ fn all_leftovers(traces: [Trace], hidden: [Text], edit tally: Tally) -> List<Lef
 
     found = dependencies.find(trace.steps)
     var is_wanted = List.filled(trace.steps.size, false)
-    values.append(leftovers.find(index, trace.steps, found, hidden, edit is_wanted))
+
+    // Asserting a value in a quarantined test would check nothing, so none of its steps is wanted.
+    if not trace.is_quarantined {
+      values.append(leftovers.find(index, trace.steps, found, hidden, edit is_wanted))
+    }
+
     tally.add(traces, found.inputs, is_wanted)
   }
 

@@ -142,10 +142,12 @@ pub fn unchecked_statements(traces: [Trace], settings: Settings) -> List<Text> {
   executed(traces).filter(statement => not done.has(statement))
 }
 
-// Lists every leftover value with all that's behind it, in the order that breaks ties.
+// Lists every leftover value that an assertion could check, with all that's behind it, in the order
+// that breaks ties.
 fn leftovers(traces: [Trace]) -> List<Suggestion> {
   var found = List<Suggestion>()
   for index, trace in traces {
+    if trace.is_quarantined { continue }
     for at, step in reverse trace.steps {
       for location in step.writes {
         if latest_write(trace.steps, location, trace.steps.size) != at { continue }

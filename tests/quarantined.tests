@@ -30,6 +30,33 @@ test "a statement that another test checks has its chain there, even if that's l
   expect links([steady(short), long], "a") == [(0, 0), (0, 1)]
 }
 
+test "a value is suggested in a test where asserting it would count" {
+  steps: List<Step> = [run("a", writes: "x"), assertion("x"), set_up("reset", writes: "x")]
+  expect analyze([steady([run("a", writes: "x")]), flaky(steps)]).summary() == """
+    Checked 0 of the 1 statement that ran.
+
+    Ran but never checked:
+      a
+
+    Values to check next:
+      x at the end of "steady" would cover 1 more
+    """
+}
+
+test "a quarantined test's value isn't suggested, even if it has more behind it" {
+  steps: List<Step> = [run("a", writes: "x"), run("b", "x", "y")]
+  expect analyze([flaky(steps), steady(steps[..1])]).summary() == """
+    Checked 0 of the 2 statements that ran.
+
+    Ran but never checked:
+      a
+      b (leaves nothing to check, first run in "flaky")
+
+    Values to check next:
+      x at the end of "steady" would cover 1 more
+    """
+}
+
 test "in a quarantined test, an assertion of the program doesn't check itself" {
   steps: List<Step> = [Step { statement: "guard", reads: ["n"], is_assertion: true }]
   expect analyze([flaky(steps)]).unchecked == ["guard"]

@@ -1,5 +1,7 @@
 import unchecked { ReasonKind, Report, Settings, analyze }
-import ./helpers { assertion, random_settings, random_suite, report_on, run, set_up, suite }
+import ./helpers {
+  assertion, random_settings, random_suite, randomly_quarantined, report_on, run, set_up, suite,
+}
 import ./model
 
 const no_privates = Settings { hidden: ["_*"] }
@@ -51,6 +53,19 @@ test "a run as test code gives no reason" {
   expect why(report_on([set_up("a", writes: "x"), run("a")]), "a") == (:lost, 0, 1)
 }
 
+test "a quarantined test's values give no reason, though its run may be a lost statement's first" {
+  var traces = suite([
+    [run("a", writes: "x"), run("b", writes: "y"), run("c", writes: "_h")],
+    [run("a", writes: "z"), run("b", writes: "_h"), run("c")],
+  ])
+
+  traces[0].is_quarantined = true
+  report = analyze(traces, no_privates)
+  expect why(report, "a") == (:assertable("z"), 1, 0)
+  expect why(report, "b") == (:hidden("_h"), 1, 1)
+  expect why(report, "c") == (:lost, 0, 2)
+}
+
 test "only an unchecked statement has a reason" {
   report = report_on(
     [run("log1", writes: "l"), run("a", writes: "x"), set_up("b", writes: "y"), assertion("x")],
@@ -68,8 +83,18 @@ test "the reasons are the model's" (seed: u64, has_settings: Bool) {
   }
 }
 
+test "with quarantined tests, the reasons are the model's" (seed: u64) {
+  traces = randomly_quarantined(random_suite(seed), seed)
+  settings = each(Settings {}, random_settings(seed))
+  report = analyze(traces, settings)
+  for statement in model.executed(traces) {
+    expect report.reason(statement) == model.reason(traces, settings, statement)
+  }
+}
+
 test "just the suggested statements are assertable, and a reason's location checks it" (seed: u64) {
-  report = analyze(random_suite(seed, max_steps: 40), random_settings(seed))
+  unmarked = random_suite(seed, max_steps: 40)
+  report = analyze(each(unmarked, randomly_quarantined(unmarked, seed)), random_settings(seed))
   suggested = report.suggestions().flat_map(each => each.covers)
   for statement in report.unchecked {
     reason = report.reason(statement) else panic("an unchecked statement has a reason")

@@ -1,5 +1,8 @@
 import unchecked { Run, Settings, Step, Suggestion, Trace, analyze }
-import ./helpers { advice, assertion, random_settings, random_suite, report_on, run, set_up, suite }
+import ./helpers {
+  advice, assertion, random_settings, random_suite, randomly_quarantined, report_on, run, set_up,
+  suite,
+}
 import ./model
 
 test "the value with the most behind it comes first, and checked statements don't count" {
@@ -85,6 +88,13 @@ fn expect_promises_kept(original: List<Trace>, settings: Settings = Settings {})
 test "asserting each suggestion in turn checks just what it promised" (seed: u64) {
   expect_promises_kept(random_suite(seed))
   expect_promises_kept(random_suite(seed), random_settings(seed))
+}
+
+test "with quarantined tests, suggestions are the model's and keep their promises" (seed: u64) {
+  traces = randomly_quarantined(random_suite(seed), seed)
+  settings = each(Settings {}, random_settings(seed))
+  expect analyze(traces, settings).suggestions() == model.suggestions(traces, settings)
+  expect_promises_kept(traces, settings)
 }
 
 // The first test puts 200 statements in order, and leaves no value. The others then run them in any
