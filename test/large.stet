@@ -84,6 +84,20 @@ fn is_wide_step_searched_once() -> Bool {
   report.unchecked.count(each => report.reason(each)?.kind == :assertable("last")) == 100_001
 }
 
+// A quarantined test asserts a long history, and a short one that counts repeats half of it.
+fn is_quarantined_history_uncredited() -> Bool {
+  var steps = history(length)
+  steps.push(Step { statement: "assert", reads: ["x"], is_assertion: true, is_test_code: true })
+  report = unchecked.analyze([
+    Trace { name: "flaky", steps, is_quarantined: true },
+    Trace { name: "steady", steps: history(5000) },
+  ])
+
+  report.checked.is_empty()
+    and report.summary().ends_with("next:\n  x at the end of \"steady\" would cover 5000 more")
+    and report.unchecked.count(each => report.reason(each)?.kind == :lost) == 5000
+}
+
 fn passes(name: Str, check: fn() -> Bool fails unchecked.BadBranch) -> Bool {
   start = Clock.monotonic()
   is_right = check()
@@ -99,6 +113,7 @@ fn main() -> u8 {
     passes("a large suite", is_large_suite_covered),
     passes("many reasons", are_reasons_quick),
     passes("a wide step", is_wide_step_searched_once),
+    passes("a quarantined test", is_quarantined_history_uncredited),
   ]
 
   if results.has(false) { 1 } else { 0 }
