@@ -8,7 +8,8 @@ import ./analysis/leftovers { stand_in_has_statement }
 import ./analysis/meaning {
   are_best_in_turn, are_exhaustive, branches_point_back, checks, depends_on, fits_any, has_bearing,
   is_assertable, is_behind, is_best, is_checked, is_executed, is_first_lead, is_latest_write,
-  is_leftover, is_promised, is_run_of, is_step_of, leaves_value, stands_for, would_cover,
+  is_leftover, is_promised, is_run_of, is_step_of, leaves_value, offers_value, stands_for,
+  would_cover,
 }
 import ./analysis/proofs/counting { count_is_at_most }
 import ./unchecked { Run, Settings, Step, Suggestion, Trace, analyze }
@@ -49,7 +50,8 @@ pub spec fn is_extended(before: [Step], after: [Step], gap: Int) -> Bool {
   }
 }
 
-// Each old test may gain an assertion at its own gap, and new tests may follow the old ones.
+// Each old test may gain an assertion at its own gap, and new tests may follow the old ones. No
+// test becomes quarantined.
 pub proof fn adding_an_assertion_loses_nothing(
   before: List<Trace>,
   after: List<Trace>,
@@ -58,6 +60,7 @@ pub proof fn adding_an_assertion_loses_nothing(
 ) {
   require gaps.size == before.size and before.size <= after.size
   require every index, trace in before { is_extended(trace.steps, after[index].steps, gaps[index]) }
+  require every index, trace in before { trace.is_quarantined or not after[index].is_quarantined }
   claim if analyze(before, settings) returns first and analyze(after, settings) returns second {
     every statement in first.checked { second.checked.has(statement) }
   }
@@ -137,8 +140,10 @@ pub spec fn has_final_assertions(before: [Step], after: [Step]) -> Bool {
 }
 
 pub spec fn all_have_final_assertions(before: [Trace], after: [Trace]) -> Bool {
-  before.size == after.size
-    and every index, trace in before { has_final_assertions(trace.steps, after[index].steps) }
+  before.size == after.size and every index, trace in before {
+    has_final_assertions(trace.steps, after[index].steps)
+      and after[index].is_quarantined == trace.is_quarantined
+  }
 }
 
 // Whether one of the assertions that a test has gained reads this location.

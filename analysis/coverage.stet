@@ -5,7 +5,7 @@ import ./meaning {
   has_bearing, is_as_good, is_chain, is_checked, is_executed, is_in_running_order, is_linked,
   is_run_of, is_step_of, ran_before, ran_first,
 }
-import ./trace { Run, Step, Trace }
+import ./trace { Run, Trace }
 
 // The run of a statement that's nearest to an assertion, and the length of its route.
 pub data Start { trace: Size, step: Size, length: Int }
@@ -31,7 +31,7 @@ pub spec fn Coverage.is_of(self, traces: [Trace], count: Int) -> Bool {
         and start.has_length_in(@routes[start.trace])
     })
     and (every index, routes in @routes {
-      are_nearest(@checked, index, traces[index].steps, routes, routes.size)
+      are_nearest(@checked, index, traces[index], routes, routes.size)
     })
     and every statement: Text {
       @executed.has(statement) == is_executed(traces[..count], statement)
@@ -41,6 +41,7 @@ pub spec fn Coverage.is_of(self, traces: [Trace], count: Int) -> Bool {
 
 pub spec fn Start.is_for(self, statement: Text, traces: [Trace]) -> Bool {
   @trace < traces.size
+    and not traces[@trace].is_quarantined
     and has_bearing(traces[@trace].steps, @step)
     and is_run_of(traces[@trace].steps[@step], statement)
 }
@@ -58,14 +59,17 @@ spec fn Start.is_as_near(self, trace: Int, step: Int, length: Int) -> Bool {
 // Whether none of a trace's steps before `end` would be a better start than its statement has.
 spec fn are_nearest(
   starts: Map<Text, Start>,
-  trace: Int,
-  steps: [Step],
+  index: Int,
+  trace: Trace,
   routes: [Route?],
   end: Int,
 ) -> Bool {
-  routes.size == steps.size and every at, step in steps {
-    if at < end and not step.is_test_code and routes[at] is some(route) {
-      starts.get(step.statement) is some(start) and start.is_as_near(trace, at, route.length)
+  routes.size == trace.steps.size and every at, step in trace.steps {
+    if at < end
+        and not trace.is_quarantined
+        and not step.is_test_code
+        and routes[at] is some(route) {
+      starts.get(step.statement) is some(start) and start.is_as_near(index, at, route.length)
     }
   }
 }
@@ -87,9 +91,9 @@ pub fn Coverage.add(edit self, traces: [Trace], index: Size, take routes: List<R
         }
     }
 
-    invariant are_nearest(@checked, index, steps, routes, at)
+    invariant are_nearest(@checked, index, traces[index], routes, at)
     invariant every done, each in @routes {
-      are_nearest(@checked, done, traces[done].steps, each, each.size)
+      are_nearest(@checked, done, traces[done], each, each.size)
     }
 
     invariant is_in_running_order(@executed.keys(), traces)
@@ -100,7 +104,9 @@ pub fn Coverage.add(edit self, traces: [Trace], index: Size, take routes: List<R
     invariant every statement: Text {
       @checked.has(statement)
         == ((old @checked).has(statement) or any done in 0..at {
-          is_run_of(steps[done], statement) and has_bearing(steps, done)
+          not traces[index].is_quarantined
+            and is_run_of(steps[done], statement)
+            and has_bearing(steps, done)
         })
     }
 

@@ -76,7 +76,7 @@ pub spec fn is_executed(traces: [Trace], statement: Text) -> Bool {
 }
 
 pub spec fn is_checked(traces: [Trace], statement: Text) -> Bool {
-  any trace in traces { checks(trace.steps, statement) }
+  any trace in traces { not trace.is_quarantined and checks(trace.steps, statement) }
 }
 
 pub spec fn has_no_repeats(statements: [Text]) -> Bool {
@@ -122,11 +122,14 @@ pub spec fn is_linked(chain: [Run], traces: [Trace]) -> Bool {
     }
 }
 
-// Whether a chain leads from a run of this statement to an assertion.
+// Whether a chain leads from a run of this statement to an assertion, in a test that isn't
+// quarantined.
 pub spec fn is_chain(chain: [Run], traces: [Trace], statement: Text) -> Bool {
   if chain.size == 0 or not is_linked(chain, traces) { return false }
   steps = traces[chain[0].trace].steps
-  is_run_of(steps[chain[0].step], statement) and steps[chain[chain.size - 1].step].is_assertion
+  not traces[chain[0].trace].is_quarantined
+    and is_run_of(steps[chain[0].step], statement)
+    and steps[chain[chain.size - 1].step].is_assertion
 }
 
 // Whether a chain is shorter than another, or is as short and starts no later.
@@ -222,6 +225,11 @@ pub spec fn leaves_value(steps: [Step], at: Int, hidden: [Text]) -> Bool {
     and any location in steps[at].writes { is_visible_leftover(steps, location, at, hidden) }
 }
 
+// Whether a step leaves a value in a test where asserting it would count.
+pub spec fn offers_value(trace: Trace, at: Int, hidden: [Text]) -> Bool {
+  not trace.is_quarantined and leaves_value(trace.steps, at, hidden)
+}
+
 // Whether this is the first of a step's writes that's left over and isn't hidden.
 pub spec fn is_first_leftover(steps: [Step], location: Text, at: Int, hidden: [Text]) -> Bool {
   is_visible_leftover(steps, location, at, hidden) and any position, written in steps[at].writes {
@@ -276,7 +284,7 @@ pub spec fn outranks(suggestion: Suggestion, trace: Int, step: Int, count: Int) 
 }
 
 // Whether a suggestion names a leftover, lists just what that adds to the earlier ones, and adds
-// at least as much as any leftover of any test would.
+// at least as much as any leftover would. Only the tests that aren't quarantined count.
 pub spec fn is_best(
   suggestion: Suggestion,
   traces: [Trace],
@@ -286,12 +294,13 @@ pub spec fn is_best(
 ) -> Bool {
   run = suggestion.written_by
   is_step_of(run, traces)
+    and not traces[run.trace].is_quarantined
     and is_first_leftover(traces[run.trace].steps, suggestion.location, run.step, hidden)
     and suggestion.covers == would_cover(traces[run.trace].steps, run.step, unchecked, earlier)
     and suggestion.covers.size > 0
     and every index, trace in traces {
       every at in 0..trace.steps.size {
-        if leaves_value(trace.steps, at, hidden) {
+        if offers_value(trace, at, hidden) {
           outranks(suggestion, index, at, would_cover(trace.steps, at, unchecked, earlier).size)
         }
       }
@@ -309,7 +318,7 @@ pub spec fn are_best_in_turn(
   }
 }
 
-// Whether no leftover would cover anything that these suggestions don't.
+// Whether no value that's offered would cover anything that these suggestions don't.
 pub spec fn are_exhaustive(
   suggestions: [Suggestion],
   traces: [Trace],
@@ -318,7 +327,7 @@ pub spec fn are_exhaustive(
 ) -> Bool {
   every trace in traces {
     every at in 0..trace.steps.size {
-      if leaves_value(trace.steps, at, hidden) {
+      if offers_value(trace, at, hidden) {
         would_cover(trace.steps, at, unchecked, suggestions).size == 0
       }
     }
@@ -347,7 +356,8 @@ pub spec fn is_last_reached(
     }
 }
 
-// Whether a statement reached such a value in a run before this step of this trace.
+// Whether a statement reached such a value in a run before this step of this trace, in a test that
+// isn't quarantined.
 pub spec fn reached_before(
   traces: [Trace],
   statement: Text,
@@ -359,6 +369,7 @@ pub spec fn reached_before(
     any at, ran in each.steps {
       is_run_of(ran, statement)
         and (index < trace or (index == trace and at < step))
+        and not each.is_quarantined
         and reaches_value(each.steps, at, hidden)
     }
   }
@@ -370,7 +381,7 @@ pub spec fn is_assertable(traces: [Trace], statement: Text, hidden: [Text]) -> B
 
 // Whether this is its statement's first run to reach such a value, and the last that it reaches.
 pub spec fn is_first_lead(run: Run, location: Text, traces: [Trace], hidden: [Text]) -> Bool {
-  if run.trace >= traces.size { return false }
+  if run.trace >= traces.size or traces[run.trace].is_quarantined { return false }
   steps = traces[run.trace].steps
   not reached_before(traces, run.statement, run.trace, run.step, hidden)
     and any writer in 0..steps.size { is_last_reached(steps, run.step, writer, location, hidden) }

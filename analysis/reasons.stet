@@ -44,7 +44,11 @@ pub spec fn Lead.is_for(
   steps = traces[@trace].steps
   @step < steps.size
     and is_run_of(steps[@step], statement)
-    and is_outlet_of(@outlet, steps, @step, hidden)
+    and (if traces[@trace].is_quarantined {
+      @outlet is none
+    } else {
+      is_outlet_of(@outlet, steps, @step, hidden)
+    })
     and if @outlet is none {
       not ran_before(traces, statement, @trace, @step)
         and not reached_before(traces, statement, trace, step, hidden)

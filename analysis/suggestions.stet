@@ -6,7 +6,7 @@ import ./dependencies
 import ./leftovers { Leftover, stand_in_has_statement }
 import ./meaning {
   are_best_in_turn, are_exhaustive, branches_point_back, has_no_repeats, is_behind, is_best,
-  is_first_leftover, is_promised, is_step_of, leaves_value, outranks, stands_for, would_cover,
+  is_first_leftover, is_promised, is_step_of, offers_value, outranks, stands_for, would_cover,
 }
 import ./proofs/counting { count_is_at_most }
 import ./tally { Tally, count_is_gain }

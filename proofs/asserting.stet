@@ -87,7 +87,7 @@ proof fn suite_checks_what_is_behind(before: [Trace], after: [Trace], statement:
   require all_have_final_assertions(before, after)
   claim is_checked(after, statement)
     == (is_checked(before, statement) or any index, trace in before {
-      is_behind_asserted(trace.steps, after[index].steps, statement)
+      not trace.is_quarantined and is_behind_asserted(trace.steps, after[index].steps, statement)
     })
 
   prove every index, trace in before {
@@ -173,7 +173,7 @@ proof fn next_suggestion_covers_as_much(
   claim are_best_in_turn(all[..count], traces, unchecked, hidden)
   claim every trace in traces {
     every at in 0..trace.steps.size {
-      if leaves_value(trace.steps, at, hidden) {
+      if offers_value(trace, at, hidden) {
         would_cover(trace.steps, at, unchecked, all[..count]).size
           <= if count < all.size { all[count].covers.size } else { 0 }
       }
@@ -202,16 +202,18 @@ proof fn another_gains_what_it_would_cover(
   spec count = gained(unchecked, checked, suggestions)
   claim count == 0
     or (0 <= test_index < before.size and any at in 0..before[test_index].steps.size {
-      leaves_value(before[test_index].steps, at, hidden)
+      offers_value(before[test_index], at, hidden)
         and count <= would_cover(before[test_index].steps, at, unchecked, suggestions).size
     })
 
   prove every statement in unchecked {
     if checked.has(statement) and not is_promised(suggestions, statement) {
-      0 <= test_index < before.size and any at in 0..before[test_index].steps.size {
-        is_leftover(before[test_index].steps, other, at)
-          and is_behind(before[test_index].steps, statement, at)
-      }
+      0 <= test_index < before.size
+        and not before[test_index].is_quarantined
+        and any at in 0..before[test_index].steps.size {
+          is_leftover(before[test_index].steps, other, at)
+            and is_behind(before[test_index].steps, statement, at)
+        }
     }
   } by {
     suite_checks_what_is_behind(before, after, statement)

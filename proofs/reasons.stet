@@ -46,8 +46,9 @@ spec fn is_behind_a_value(steps: [Step], statement: Text, hidden: [Text]) -> Boo
 }
 
 proof fn assertable_is_behind_a_value(traces: [Trace], statement: Text, hidden: [Text]) {
-  claim is_assertable(traces, statement, hidden)
-    == any trace in traces { is_behind_a_value(trace.steps, statement, hidden) }
+  claim is_assertable(traces, statement, hidden) == any trace in traces {
+    not trace.is_quarantined and is_behind_a_value(trace.steps, statement, hidden)
+  }
 
   prove every trace in traces {
     every later in 0..trace.steps.size {

@@ -5,6 +5,7 @@ part of suggestions
 
 spec fn is_value_of(value: Leftover, traces: [Trace], hidden: [Text]) -> Bool {
   value.trace < traces.size
+    and not traces[value.trace].is_quarantined
     and is_first_leftover(traces[value.trace].steps, value.location, value.step, hidden)
 }
 
@@ -16,7 +17,7 @@ spec fn wins_tie(a: Leftover, b: Leftover) -> Bool {
   a.trace < b.trace or (a.trace == b.trace and a.step > b.step)
 }
 
-// Whether these values stand for all the leftovers of the first `count` traces.
+// Whether these values stand for all that the first `count` traces offer.
 spec fn are_values_of(values: [Leftover], traces: [Trace], count: Int, hidden: [Text]) -> Bool {
   (every at, value in values {
     value.trace < count
@@ -25,7 +26,7 @@ spec fn are_values_of(values: [Leftover], traces: [Trace], count: Int, hidden: [
   })
     and every index, trace in traces {
       every at in 0..trace.steps.size {
-        if index < count and leaves_value(trace.steps, at, hidden) {
+        if index < count and offers_value(trace, at, hidden) {
           any value in values {
             value.trace == index and stands_for(trace.steps, value.step, at)
           }
@@ -145,7 +146,7 @@ proof fn value_stands_in(
   hidden: [Text],
 ) {
   require are_values_of(values, traces, traces.size, hidden)
-  require 0 <= index < traces.size and leaves_value(traces[index].steps, at, hidden)
+  require 0 <= index < traces.size and offers_value(traces[index], at, hidden)
 
   spec count = would_cover(traces[index].steps, at, unchecked, earlier).size
   claim count == 0 or any value in values {
@@ -189,7 +190,7 @@ proof fn best_candidate_is_best(
 
   prove every index, trace in traces {
     every at in 0..trace.steps.size {
-      if leaves_value(trace.steps, at, hidden) {
+      if offers_value(trace, at, hidden) {
         outranks(suggestion, index, at, would_cover(trace.steps, at, unchecked, earlier).size)
       }
     }
@@ -211,7 +212,7 @@ proof fn no_gain_is_exhaustive(
 
   prove every index, trace in traces {
     every at in 0..trace.steps.size {
-      if leaves_value(trace.steps, at, hidden) {
+      if offers_value(trace, at, hidden) {
         would_cover(trace.steps, at, unchecked, suggestions).size == 0
       }
     }
