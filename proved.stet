@@ -1,18 +1,20 @@
 // The rules that compare two analyses: adding an assertion never shrinks the set of checked
-// statements, settings don't change it, and asserting a suggestion or a reason's location does what
-// it promised. The package's users can't import this file.
+// statements, quarantining a test never grows it, settings don't change it, and asserting a
+// suggestion or a reason's location does what it promised. The package's users can't import this
+// file.
 
-part proofs/asserting, proofs/reasons
+part proofs/asserting, proofs/quarantining, proofs/reasons
 
+import ./analysis/constants { are_constant_assertions }
 import ./analysis/leftovers { stand_in_has_statement }
 import ./analysis/meaning {
   are_best_in_turn, are_exhaustive, branches_point_back, checks, depends_on, fits_any, has_bearing,
-  is_assertable, is_behind, is_best, is_checked, is_executed, is_first_lead, is_latest_write,
-  is_leftover, is_promised, is_run_of, is_step_of, leaves_value, offers_value, stands_for,
-  would_cover,
+  is_assertable, is_behind, is_best, is_checked, is_earlier, is_executed, is_first_lead,
+  is_latest_write, is_leftover, is_promised, is_run_of, is_step_of, leaves_value, offers_value,
+  stands_for, would_cover,
 }
 import ./analysis/proofs/counting { count_is_at_most }
-import ./unchecked { Run, Settings, Step, Suggestion, Trace, analyze }
+import ./unchecked { Report, Run, Settings, Step, Suggestion, Trace, analyze }
 
 // Where a step ends up when another is inserted at `gap`.
 spec fn moved(at: Int, gap: Int) -> Int {
@@ -271,6 +273,33 @@ pub proof fn settings_change_nothing_that_is_checked(
     report.checked == plain.checked
       and report.constant_assertions == plain.constant_assertions
       and report.chain(statement) == plain.chain(statement)
+  }
+}
+
+pub spec fn have_same_steps(before: [Trace], after: [Trace]) -> Bool {
+  before.size == after.size and every index, trace in before { after[index].steps == trace.steps }
+}
+
+pub spec fn has_run(report: Report, statement: Text) -> Bool {
+  report.checked.has(statement) or report.unchecked.has(statement) or report.excused.has(statement)
+}
+
+// Any number of tests may be quarantined at once.
+pub proof fn quarantining_only_takes_credit_away(
+  before: List<Trace>,
+  after: List<Trace>,
+  settings: Settings,
+) {
+  require have_same_steps(before, after)
+  require every index, trace in before { after[index].is_quarantined or not trace.is_quarantined }
+  claim if analyze(before, settings) returns first and analyze(after, settings) returns second {
+    (every statement in second.checked { first.checked.has(statement) })
+      and (every statement: Text { has_run(second, statement) == has_run(first, statement) })
+      and second.constant_assertions == first.constant_assertions
+  }
+
+  if analyze(before, settings) returns first and analyze(after, settings) returns second {
+    constants_ignore_marks(before, after, first.constant_assertions, second.constant_assertions)
   }
 }
 

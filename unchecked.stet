@@ -214,8 +214,11 @@ pub fn Report.chain(self, statement: Str) -> List<Run>? {
   claim terminates
   claim (result is not none) == @checked.has(statement)
   claim if result is some(chain) { is_chain(chain, @traces, statement) }
+  claim if result is some(chain) {
+    every run in chain { not @traces[run.trace].is_quarantined }
+  }
 
-  // No chain in any test is shorter, and none that's as short starts earlier.
+  // No other chain is shorter, and none that's as short starts earlier.
   claim if result is some(chain) {
     every other: List<Run> {
       if is_chain(other, @traces, statement) { is_as_good(chain, other) }
