@@ -94,6 +94,11 @@ test "with quarantined tests, the lists and the chains are the model's" (seed: u
   expect report.checked == model.executed(traces).filter(statement => checked.has(statement))
   expect report.unchecked == model.unchecked_statements(traces, settings)
   expect report.excused == model.excused(traces, settings)
+  expect report.constant_assertions == model.constant_assertions(traces)
+
+  written = traces.flat_map(trace => trace.steps.flat_map(step => step.writes))
+  expect report.unused_hidden == model.unused(settings.hidden, written)
+  expect report.unused_excused == model.unused(settings.excused, model.excused(traces, settings))
   for statement in model.executed(traces) {
     chain = report.chain(statement)
     expect chain?.first() == model.chain_start(traces, statement)
