@@ -47,7 +47,7 @@ A `Trace` has one test's steps, in the order that they ran. Only a step's `state
 | `is_assertion` | Whether the step checks what it reads. |
 | `is_test_code` | Whether the statement is the test's own. **Set this, or the test's constants count as the program's.** Test code carries influence, but isn't listed as checked or unchecked. |
 
-`analyze` takes a list of traces and optional settings, and fails with `BadBranch` if a branch isn't an earlier step. A statement is checked if any test checks it.
+`analyze` takes a list of traces and optional settings, and fails with `BadBranch` if a branch isn't an earlier step. A statement is checked if any test that isn't quarantined checks it.
 
 | A report's member | What it gives |
 |-|-|
@@ -61,6 +61,16 @@ A `Trace` has one test's steps, in the order that they ran. Only a step's `state
 | `traces`, `settings` | What you gave it. |
 
 It knows only what the traces say. A statement that matters because of what it skipped, such as an `if` that didn't overwrite a value, is unchecked unless a step names it as its `branch`.
+
+## Quarantined tests
+
+    Trace { name: "flaky", steps, is_quarantined: true }
+
+Mark a test whose failures are ignored, since it can't stop a bug. The mark is false unless given, in JSON too.
+
+- None of its assertions checks anything, not even one of the program's, and no chain is in it.
+- Asserting one of its leftover values would check nothing either, so no suggestion or reason names one.
+- Its statements still count as having run. It keeps its position, its constant assertions are listed, its writes use hidden patterns, and a bad branch in it is refused.
 
 ## Settings
 
@@ -80,7 +90,7 @@ A `Reason` has a `kind`, which is the first of these that holds for any of the s
 |-|-|
 | `:assertable(location)` | Asserting that location at the end of the run's test. |
 | `:hidden(location)` | The same, but the location is hidden. |
-| `:lost` | No value that's left at a test's end. |
+| `:lost` | No value that's left at a test's end. The run is the statement's first, even if that's in a quarantined test. |
 
 If the run reached several locations of that kind, the one with the latest write is given, and then that step's first.
 
@@ -99,14 +109,15 @@ These hold for any traces and settings. The terms are defined in analysis/meanin
 - `analyze`, `chain`, `reason`, `suggestions` and `summary` always end, and never panic, unless memory runs out.
 - Traces are refused exactly when a branch isn't an earlier step, and `BadBranch` names the first such branch.
 - A read depends on the latest earlier write to its location in the same test, and on no other.
-- A statement of the program is reported as checked exactly when one of its runs is an assertion, or one depends on it through reads and branches.
+- A statement of the program is reported as checked exactly when one of its runs is an assertion, or one depends on it through reads and branches, in a test that isn't quarantined.
 - Every statement of the program that ran is exactly one of checked, unchecked and excused, and nothing else is listed. It's excused exactly when it isn't checked and matches an excused pattern. Each is listed once, in the order that they first ran.
 - Patterns match as described above, byte by byte, and the lists of unused patterns are as the table says.
 - Settings never change the checked statements, their chains or the constant assertions.
+- Quarantining tests never makes a statement checked, and changes neither which statements ran nor the constant assertions.
 - Adding an assertion anywhere, turning a step into one, or adding tests at the end never makes a checked statement unchecked or excused. This leaves out an added assertion that overwrites a value without reading it, when a later step had read that value. There a statement can become unchecked (see NOTES.md).
-- Just the checked statements have chains. Each starts at a run of its statement, follows real dependencies and ends at an assertion. No chain in any test is shorter, and none that's as short starts earlier.
+- Just the checked statements have chains. Each starts at a run of its statement, follows real dependencies and ends at an assertion, in a test that isn't quarantined. No chain in any such test is shorter, and none that's as short starts earlier.
 - An assertion is reported as constant exactly when, each time that the test ran it, it depended on no statement of the program and no value from before the trace. It's listed once for that test, at its first run, and the list is in the order that those ran.
-- Each suggestion names a value that's left when its test ends and isn't hidden, and lists just the unchecked statements behind it that no earlier suggestion lists. That list is never empty. No such value of any test would add more, ties go as NOTES.md says, and after the last suggestion none would add any.
+- Each suggestion names a value that isn't hidden and is left at the end of a test that isn't quarantined, and lists just the unchecked statements behind it that no earlier suggestion lists. That list is never empty. No such value would add more, ties go as NOTES.md says, and after the last suggestion none would add any.
 - If you assert the first few suggestions and analyze again, the statements that become checked are just those that they listed, apart from excused ones. If you assert any other location that isn't hidden in place of the next one, you check no more of the remaining unchecked statements than that one listed. Both are about assertions that are test code at the end of a test, write nothing and have no branch. Nothing says that fewer assertions couldn't cover as much.
 - Just the unchecked statements have reasons, each with the kind, the run and the location described above. A statement is called assertable exactly when a suggestion lists it. If you assert a reason's location at the end of its test, with an assertion of that same sort, the statement becomes checked.
 
@@ -116,7 +127,7 @@ The release of a project that adds the package repeats the proofs that rule out 
 
 The summary's text and its escapes, reading traces and settings from JSON and the demo have example tests. The demo isn't proved free of panics.
 
-The lists, the chains' lengths and starts, the constant assertions, the suggestions, the reasons and the unused patterns are also compared with a slow model on random suites and settings, in case a definition in analysis/meaning.stet is wrong. The model matches patterns by characters, which tests that matching bytes comes to the same.
+The lists, the chains' lengths and starts, the constant assertions, the suggestions, the reasons and the unused patterns are also compared with a slow model on random suites, settings and quarantine marks, in case a definition in analysis/meaning.stet is wrong. The model matches patterns by characters, which tests that matching bytes comes to the same.
 
 Speed and memory are only tested and measured. A million steps take up to half a second to analyze. That includes working out the reasons, so `reason` only looks one up. One match takes linear time, but each pattern is tried on each name, so 100 hidden patterns add about 6 seconds to the analysis and summary of a million locations.
 
