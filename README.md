@@ -90,7 +90,7 @@ A `Reason` has a `kind`, which is the first of these that holds for any of the s
 |-|-|
 | `:assertable(location)` | Asserting that location at the end of the run's test. |
 | `:hidden(location)` | The same, but the location is hidden. |
-| `:lost` | No value that's left at a test's end. The run is the statement's first, even if that's in a quarantined test. |
+| `:lost` | No value that's left at a test's end. Quarantined tests don't count, so one of them may still leave or assert its value. The run is the statement's first, even if that's in a quarantined test. |
 
 If the run reached several locations of that kind, the one with the latest write is given, and then that step's first.
 
@@ -104,22 +104,47 @@ If the run reached several locations of that kind, the one with the latest write
 
 ## What's proved
 
-These hold for any traces and settings. The terms are defined in analysis/meaning.stet and at the tops of analysis/constants.stet and analysis/reasons.stet, and the rules that compare two analyses are in proved.stet.
+These hold for any traces and settings. They're about the report's answers, and not the summary's text. A rule that compares two analyses supposes that nothing else changes between them.
+
+**Calls**
 
 - `analyze`, `chain`, `reason`, `suggestions` and `summary` always end, and never panic, unless memory runs out.
-- Traces are refused exactly when a branch isn't an earlier step, and `BadBranch` names the first such branch.
+- `analyze` refuses traces exactly when a branch isn't an earlier step, and `BadBranch` names the first such branch.
+
+**What's checked**
+
 - A read depends on the latest earlier write to its location in the same test, and on no other.
-- A statement of the program is reported as checked exactly when one of its runs is an assertion, or one depends on it through reads and branches, in a test that isn't quarantined.
-- Every statement of the program that ran is exactly one of checked, unchecked and excused, and nothing else is listed. It's excused exactly when it isn't checked and matches an excused pattern. Each is listed once, in the order that they first ran.
-- Patterns match as described above, byte by byte, and the lists of unused patterns are as the table says.
-- Settings never change the checked statements, their chains or the constant assertions.
+- A statement of the program is checked exactly when, in a test that isn't quarantined, it's an assertion or an assertion depends on it through reads and branches.
+- Every statement of the program that ran is exactly one of checked, unchecked and excused, and nothing else is. Each is listed once, in the order that they first ran.
+- Just the checked statements have chains. A chain starts at a run of its statement, follows real dependencies and ends at an assertion, in a test that isn't quarantined. No chain in any such test is shorter, and none that's as short starts earlier.
+- An assertion is constant in a test exactly when none of its runs there depended on a statement of the program, or on a value from before the trace. It's listed once for that test, at its first run, and the list is in running order.
+
+**Changing the tests**
+
+- A checked statement stays checked when you add an assertion anywhere, turn a step into an assertion, or add tests at the end. The exception is a new assertion that overwrites a value without reading it, when a later step had read that value.
 - Quarantining tests never makes a statement checked, and changes neither which statements ran nor the constant assertions.
-- Adding an assertion anywhere, turning a step into one, or adding tests at the end never makes a checked statement unchecked or excused. This leaves out an added assertion that overwrites a value without reading it, when a later step had read that value. There a statement can become unchecked (see NOTES.md).
-- Just the checked statements have chains. Each starts at a run of its statement, follows real dependencies and ends at an assertion, in a test that isn't quarantined. No chain in any such test is shorter, and none that's as short starts earlier.
-- An assertion is reported as constant exactly when, each time that the test ran it, it depended on no statement of the program and no value from before the trace. It's listed once for that test, at its first run, and the list is in the order that those ran.
-- Each suggestion names a value that isn't hidden and is left at the end of a test that isn't quarantined, and lists just the unchecked statements behind it that no earlier suggestion lists. That list is never empty. No such value would add more, ties go as NOTES.md says, and after the last suggestion none would add any.
-- If you assert the first few suggestions and analyze again, the statements that become checked are just those that they listed, apart from excused ones. If you assert any other location that isn't hidden in place of the next one, you check no more of the remaining unchecked statements than that one listed. Both are about assertions that are test code at the end of a test, write nothing and have no branch. Nothing says that fewer assertions couldn't cover as much.
-- Just the unchecked statements have reasons, each with the kind, the run and the location described above. A statement is called assertable exactly when a suggestion lists it. If you assert a reason's location at the end of its test, with an assertion of that same sort, the statement becomes checked.
+
+**Settings**
+
+- Settings never change the checked statements, their chains or the constant assertions.
+- A statement that ran is excused exactly when it isn't checked and matches an excused pattern.
+- Patterns match as "Settings" says, byte by byte. `unused_hidden` and `unused_excused` are as the report's table says.
+
+**Suggestions and reasons**
+
+- Each suggestion names a value that's left at the end of a test, where the value isn't hidden and the test isn't quarantined. It lists at least one statement, and just the unchecked ones behind that value that no earlier suggestion lists.
+- No other such value would add more, and after the last suggestion none would add any. A tie goes to the earlier test, then the later write, then the step's first location. Fewer values, chosen another way, might still cover as much.
+- Just the unchecked statements have reasons, each with the kind, the run and the location that "Reasons" describes. A statement is called assertable exactly when a suggestion lists it.
+
+**Following the advice**
+
+Here, to assert a location is to add an assertion of it at the end of a test. That assertion is test code, writes nothing and has no branch.
+
+- If you assert the first few suggestions, the unchecked statements that become checked are just those that they listed. Excused ones may become checked too.
+- If you assert another location that isn't hidden in place of the next suggestion, you check no more of the remaining unchecked statements than that suggestion listed.
+- If you assert a reason's location in its test, the statement becomes checked.
+
+The terms are defined in analysis/meaning.stet and at the tops of analysis/constants.stet and analysis/reasons.stet. The rules that compare two analyses are in proved.stet.
 
 The release of a project that adds the package repeats the proofs that rule out panics, which takes about half a minute the first time. Such a project can say `must terminate`, and can prove `claim never panics` of a function that calls the package. But `must not panic` there is refused, since it doesn't use the package's claims.
 
