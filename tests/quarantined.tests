@@ -1,4 +1,4 @@
-import unchecked { BadBranch, Run, Settings, Step, Trace, analyze }
+import unchecked { BadBranch, Reason, Run, Settings, Step, Trace, analyze }
 import ./helpers { assertion, random_settings, random_suite, randomly_quarantined, run, set_up }
 import ./model
 
@@ -55,6 +55,42 @@ test "a quarantined test's value isn't suggested, even if it has more behind it"
     Values to check next:
       x at the end of "steady" would cover 1 more
     """
+}
+
+test "a statement that only a quarantined test guards doesn't look dead" {
+  steps: List<Step> = [
+    run("a", writes: "x"),
+    assertion("x"),
+    set_up("reset", writes: "x"),
+    run("b", writes: "y"),
+    run("c"),
+    Step { statement: "guard", reads: ["n"], is_assertion: true },
+  ]
+
+  report = analyze([flaky(steps)], each(Settings {}, Settings { hidden: ["y"] }))
+  expect report.unchecked.all(statement => report.reason(statement)?.kind == :lost)
+  expect report.summary() == """
+    Checked 0 of the 4 statements that ran.
+
+    Ran but never checked:
+      a (reaches only quarantined tests, such as "flaky")
+      b (reaches only quarantined tests, such as "flaky")
+      c (leaves nothing to check, first run in "flaky")
+      guard (reaches only quarantined tests, such as "flaky")
+    """
+}
+
+test "the summary names the earliest quarantined test reached, and the reason the first run" {
+  report = analyze([
+    steady([run("a")]),
+    Trace { ..flaky([run("a")]), name: "slow" },
+    flaky([run("a", writes: "x")]),
+    Trace { ..flaky([run("a", writes: "x")]), name: "late" },
+  ])
+
+  expect report.summary().lines()[3..] == [`  a (reaches only quarantined tests, such as "flaky")`]
+  expect report.reason("a")
+    == Reason { kind: :lost, run: Run { trace: 0, step: 0, statement: "a" } }
 }
 
 test "in a quarantined test, an assertion of the program doesn't check itself" {
