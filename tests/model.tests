@@ -220,3 +220,29 @@ pub fn reason(traces: [Trace], settings: Settings, statement: Str) -> Reason? {
 
   Reason { kind: :lost, run: runs[0] }
 }
+
+// Finds the first quarantined test in which a statement is behind an assertion or a leftover value.
+pub fn quarantined_test_reached(traces: [Trace], statement: Str) -> Int? {
+  traces.find_where(trace => {
+    lifted = [Trace { ..trace, is_quarantined: false }]
+    trace.is_quarantined
+      and (checked(lifted).has(statement)
+        or leftovers(lifted).any(each => each.covers.has(statement)))
+  })
+}
+
+// Gives an unchecked statement's line in the summary.
+pub fn line(traces: [Trace], settings: Settings, statement: Str) -> Text {
+  why = reason(traces, settings, statement) else panic("an unchecked statement has a reason")
+  name = traces[why.run.trace].name
+  match why.kind {
+    :assertable(_) => statement
+    :hidden(location) =>
+      "{statement} (reaches only hidden values, such as {location} in \"{name}\")"
+    :lost => if quarantined_test_reached(traces, statement) is some(index) {
+      "{statement} (reaches only quarantined tests, such as \"{traces[index].name}\")"
+    } else {
+      "{statement} (leaves nothing to check, first run in \"{name}\")"
+    }
+  }
+}

@@ -1,6 +1,9 @@
 import json
 import unchecked { Settings, Step, Trace, analyze }
-import ./helpers { assertion, report_on, run, suite }
+import ./helpers {
+  assertion, random_settings, random_suite, randomly_quarantined, report_on, run, suite,
+}
+import ./model
 
 test "a summary leaves out the sections that are empty" {
   expect report_on([]).summary() == "Checked 0 of the 0 statements that ran."
@@ -113,4 +116,29 @@ test "reasons and patterns are escaped too" {
     `  hidden: x\u{a}y`,
     `  excused: \u{1b}*`,
   ]
+}
+
+test "each unchecked statement's line is the model's" (seed: u64) {
+  traces = randomly_quarantined(random_suite(seed), seed)
+  settings = each(Settings {}, random_settings(seed))
+  report = analyze(traces, settings)
+  lines = report.summary().lines()
+  for at, statement in report.unchecked {
+    expect lines[3 + at] == "  {model.line(traces, settings, statement)}"
+  }
+}
+
+test "no assertion, in any test, could check what's said to leave nothing" (seed: u64) {
+  var traces = random_suite(seed)
+  report = analyze(randomly_quarantined(traces, seed), random_settings(seed))
+  summary = report.summary()
+  for edit trace in traces {
+    written = trace.steps.flat_map(step => step.writes)
+    trace.steps.push(assertion(written.join(" ")))
+  }
+
+  checkable = analyze(traces).checked
+  for statement in report.unchecked {
+    expect summary.contains("  {statement} (leaves nothing") == not checkable.has(statement)
+  }
 }
