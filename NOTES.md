@@ -1,9 +1,5 @@
 # Notes
 
-## Open question
-
-Should a statement whose only leftover values are in quarantined tests get a reason of its own? Asserting one would check nothing (rules 6 and 11), and the summary is to gain no new kind of line. So it's lost, at its first run in any test, and its line says `leaves nothing to check, first run in "flaky"`, though that test does leave a value. The alternative is a fourth kind of reason, which says to mend the test.
-
 ## Rules that must always hold
 
 1. A read depends only on the latest earlier write to that location, in the same test.
@@ -18,6 +14,7 @@ Should a statement whose only leftover values are in quarantined tests get a rea
 10. Settings never change the checked statements, their chains or the constant assertions.
 11. Just the unchecked statements have reasons. One is called assertable exactly when a suggestion lists it, and asserting the location given with any reason, at the end of that test, really checks it.
 12. Quarantining a test never makes a statement checked, and changes neither which statements ran nor the constant assertions.
+13. The summary says that a statement leaves nothing to check only if it had no bearing on any assertion or leftover value, in any test.
 
 ## Other rules that a user would notice
 

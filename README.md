@@ -70,6 +70,7 @@ Mark a test whose failures are ignored, since it can't stop a bug. The mark is f
 
 - None of its assertions checks anything, not even one of the program's, and no chain is in it.
 - Asserting one of its leftover values would check nothing either, so no suggestion or reason names one.
+- A lost statement's line in the summary is `a (reaches only quarantined tests, such as "flaky")` if, in such a test, it's an assertion or had a bearing on an assertion or on a leftover value, hidden or not. The line names the earliest such test. Any other lost statement `leaves nothing to check`.
 - Its statements still count as having run. It keeps its position, its constant assertions are listed, its writes use hidden patterns, and a bad branch in it is refused.
 
 ## Settings

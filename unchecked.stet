@@ -17,6 +17,7 @@ import ./analysis/meaning {
   is_in_given_order, is_in_running_order,
 }
 import ./analysis/patterns { matches_any }
+import ./analysis/quarantine
 import ./analysis/reasons { Lead, are_leads, is_reason_of }
 import ./analysis/settings as configuring
 import ./analysis/suggestions as choosing
@@ -278,7 +279,8 @@ pub fn Report.summary(self) -> Text {
   var out =
     "Checked {@checked.size} of the {executed.with_noun("statement", "statements")} that ran"
   out.add(if @excused.is_empty() { "." } else { ", and excused {@excused.size}." })
-  add_section(edit out, "Ran but never checked", @unchecked.map(each => @describe(each)))
+  reached = quarantine.find_reached(@traces)
+  add_section(edit out, "Ran but never checked", @unchecked.map(each => @describe(each, reached)))
   add_section(
     edit out,
     "Assertions that depend only on test constants",
@@ -302,8 +304,9 @@ pub fn Report.summary(self) -> Text {
   out
 }
 
-fn Report.describe(self, statement: Text) -> Text {
+fn Report.describe(self, statement: Text, reached: Map<Text, Size>) -> Text {
   proved require @unchecked.has(statement)
+  proved require every _, index in reached { index < @traces.size }
 
   // An assertable statement's line doesn't show its location, so a long one isn't copied for each.
   if @visible_lead(statement).outlet is not none { return statement }
@@ -311,6 +314,8 @@ fn Report.describe(self, statement: Text) -> Text {
   name = @traces[reason.run.trace].name
   if reason.kind is :hidden(location) {
     "{statement} (reaches only hidden values, such as {location} in \"{name}\")"
+  } else if reached.get(statement) is some(index) {
+    "{statement} (reaches only quarantined tests, such as \"{@traces[index].name}\")"
   } else {
     "{statement} (leaves nothing to check, first run in \"{name}\")"
   }

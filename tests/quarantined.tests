@@ -50,7 +50,7 @@ test "a quarantined test's value isn't suggested, even if it has more behind it"
 
     Ran but never checked:
       a
-      b (leaves nothing to check, first run in "flaky")
+      b (reaches only quarantined tests, such as "flaky")
 
     Values to check next:
       x at the end of "steady" would cover 1 more
