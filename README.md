@@ -136,6 +136,7 @@ These hold for any traces and settings. They're about the report's answers, and 
 - Each suggestion names a value that's left at the end of a test, where the value isn't hidden and the test isn't quarantined. It lists at least one statement, and just the unchecked ones behind that value that no earlier suggestion lists.
 - No other such value would add more, and after the last suggestion none would add any. A tie goes to the earlier test, then the later write, then the step's first location. Fewer values, chosen another way, might still cover as much.
 - Just the unchecked statements have reasons, each with the kind, the run and the location that "Reasons" describes. A statement is called assertable exactly when a suggestion lists it.
+- The summary chooses `leaves nothing to check` for just the unchecked statements that aren't assertions and had no bearing on any assertion or leftover value, in any test. It chooses `reaches only quarantined tests` for just the other lost ones, with the earliest such test. Turning that choice into a line is only tested.
 
 **Following the advice**
 

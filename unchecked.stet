@@ -13,11 +13,11 @@ import ./analysis/dependencies
 import ./analysis/influence
 import ./analysis/meaning {
   are_best_in_turn, are_exhaustive, branches_point_back, fits_a_write, fits_any, fits_one_of,
-  has_no_repeats, is_as_good, is_chain, is_checked, is_executed, is_first_bad_branch,
-  is_in_given_order, is_in_running_order,
+  has_no_repeats, is_as_good, is_assertable, is_chain, is_checked, is_executed, is_first_bad_branch,
+  is_first_quarantine, is_in_given_order, is_in_running_order, matters_in, matters_in_quarantine,
 }
 import ./analysis/patterns { matches_any }
-import ./analysis/quarantine
+import ./analysis/quarantine { are_reached }
 import ./analysis/reasons { Lead, are_leads, is_reason_of }
 import ./analysis/settings as configuring
 import ./analysis/suggestions as choosing
@@ -305,19 +305,48 @@ pub fn Report.summary(self) -> Text {
 }
 
 fn Report.describe(self, statement: Text, reached: Map<Text, Size>) -> Text {
-  proved require @unchecked.has(statement)
-  proved require every _, index in reached { index < @traces.size }
+  proved require @unchecked.has(statement) and are_reached(reached, @traces, @traces.size)
+
+  remark = @remark(statement, reached) else return statement
+  name = @traces[remark.trace].name
+  match remark.reach {
+    :hidden(location) =>
+      "{statement} (reaches only hidden values, such as {location} in \"{name}\")"
+    :quarantined => "{statement} (reaches only quarantined tests, such as \"{name}\")"
+    :nothing => "{statement} (leaves nothing to check, first run in \"{name}\")"
+  }
+}
+
+// What the summary says that an unchecked statement reaches, and the test that it names.
+type Reach = hidden(location: Text) | quarantined | nothing
+data Remark { reach: Reach, trace: Size }
+
+fn Report.remark(self, statement: Text, reached: Map<Text, Size>) -> Remark? {
+  proved require @unchecked.has(statement) and are_reached(reached, @traces, @traces.size)
+  claim if result is some(remark) { remark.trace < @traces.size }
+
+  // Only a statement that matters in no test looks dead.
+  claim (result is some(remark) and remark.reach is :nothing)
+    == every trace in @traces { not matters_in(trace.steps, statement) }
+
+  claim (result is some(remark) and remark.reach is :quarantined)
+    == (not is_assertable(@traces, statement, [])
+      and any trace in @traces { matters_in_quarantine(trace, statement) })
+  claim if result is some(remark) and remark.reach is :quarantined {
+    is_first_quarantine(@traces, statement, remark.trace)
+  }
+
+  proof reasons.outlet_is_assertable(@visible_lead(statement), statement, @traces, @settings.hidden)
 
   // An assertable statement's line doesn't show its location, so a long one isn't copied for each.
-  if @visible_lead(statement).outlet is not none { return statement }
+  if @visible_lead(statement).outlet is not none { return none }
   reason = @reason(statement) else never
-  name = @traces[reason.run.trace].name
   if reason.kind is :hidden(location) {
-    "{statement} (reaches only hidden values, such as {location} in \"{name}\")"
-  } else if reached.get(statement) is some(index) {
-    "{statement} (reaches only quarantined tests, such as \"{@traces[index].name}\")"
+    Remark { reach: :hidden(location), trace: reason.run.trace }
+  } else if reached.get(statement) is some(trace) {
+    Remark { reach: :quarantined, trace }
   } else {
-    "{statement} (leaves nothing to check, first run in \"{name}\")"
+    Remark { reach: :nothing, trace: reason.run.trace }
   }
 }
 

@@ -386,3 +386,23 @@ pub spec fn is_first_lead(run: Run, location: Text, traces: [Trace], hidden: [Te
   not reached_before(traces, run.statement, run.trace, run.step, hidden)
     and any writer in 0..steps.size { is_last_reached(steps, run.step, writer, location, hidden) }
 }
+
+// Whether a step is an assertion, or had a bearing on one or on a leftover value, hidden or not.
+pub spec fn reaches_anything(steps: [Step], at: Int) -> Bool {
+  has_bearing(steps, at) or reaches_value(steps, at, [])
+}
+
+// Whether a run of this statement did so, even if the test is quarantined.
+pub spec fn matters_in(steps: [Step], statement: Text) -> Bool {
+  any at, step in steps { is_run_of(step, statement) and reaches_anything(steps, at) }
+}
+
+pub spec fn matters_in_quarantine(trace: Trace, statement: Text) -> Bool {
+  trace.is_quarantined and matters_in(trace.steps, statement)
+}
+
+pub spec fn is_first_quarantine(traces: [Trace], statement: Text, index: Int) -> Bool {
+  0 <= index < traces.size
+    and matters_in_quarantine(traces[index], statement)
+    and every earlier in 0..index { not matters_in_quarantine(traces[earlier], statement) }
+}

@@ -2,27 +2,70 @@
 
 import ./dependencies
 import ./influence
-import ./meaning { branches_point_back }
+import ./meaning {
+  branches_point_back, is_first_quarantine, is_run_of, matters_in, matters_in_quarantine,
+  reaches_anything,
+}
 import ./outlets
-import ./trace { Trace }
+import ./trace { Step, Trace }
+
+// Whether this has each statement that matters in a quarantined test, among the first `count`
+// traces, with the earliest such test.
+pub spec fn are_reached(reached: Map<Text, Size>, traces: [Trace], count: Int) -> Bool {
+  every statement: Text {
+    if reached.get(statement) is some(index) {
+      is_first_quarantine(traces, statement, index)
+    } else {
+      every index, trace in traces {
+        index >= count or not matters_in_quarantine(trace, statement)
+      }
+    }
+  }
+}
 
 // Gives each statement the earliest quarantined test in which it's an assertion, or has a bearing
 // on an assertion or on any leftover value.
 pub fn find_reached(traces: [Trace]) -> Map<Text, Size> {
   proved require every trace in traces { branches_point_back(trace.steps) }
-  claim every _, index in result { index < traces.size }
+  claim are_reached(result, traces, traces.size)
 
   var reached = Map<Text, Size>()
   for index, trace in traces {
-    if not trace.is_quarantined { continue }
-    found = dependencies.find(trace.steps)
-    routes = influence.find_routes(trace.steps, found.inputs)
-    values = outlets.find(trace.steps, found, hidden: [])
-    for at, step in trace.steps {
-      if step.is_test_code or (routes[at] is none and values[at] is none) { continue }
-      if not reached.has(step.statement) { reached[step.statement] = index }
-    }
+    invariant are_reached(reached, traces, index)
+
+    if trace.is_quarantined { add_reached(edit reached, trace.steps, index) }
   }
 
   reached
+}
+
+fn add_reached(edit reached: Map<Text, Size>, steps: [Step], index: Size) {
+  proved require branches_point_back(steps)
+  claim every statement: Text {
+    reached.get(statement)
+      == if not (old reached).has(statement) and matters_in(steps, statement) {
+        some(index)
+      } else {
+        (old reached).get(statement)
+      }
+  }
+
+  found = dependencies.find(steps)
+  routes = influence.find_routes(steps, found.inputs)
+  values = outlets.find(steps, found, hidden: [])
+  for at, step in steps {
+    invariant every statement: Text {
+      reached.get(statement)
+        == if not (old reached).has(statement) and any done in 0..at {
+          is_run_of(steps[done], statement) and reaches_anything(steps, done)
+        } {
+          some(index)
+        } else {
+          (old reached).get(statement)
+        }
+    }
+
+    if step.is_test_code or (routes[at] is none and values[at] is none) { continue }
+    if not reached.has(step.statement) { reached[step.statement] = index }
+  }
 }

@@ -3,7 +3,7 @@
 import ./dependencies { Dependencies, are_inputs_of, are_last_writers }
 import ./meaning {
   branches_point_back, fits_any, is_assertable, is_executed, is_first_lead, is_run_of, is_step_of,
-  ran_before, reached_before,
+  leaves_value, ran_before, reached_before, reaches_value,
 }
 import ./outlets { Outlet, is_outlet_of }
 import ./trace { Run, Trace }
@@ -150,3 +150,14 @@ fn Lead.location(self, traces: [Trace]) -> Text? {
 }
 
 fn Lead.run(self, statement: Text) -> Run { Run { trace: @trace, step: @step, statement } }
+
+// A value that a statement reaches is still reached when nothing is hidden.
+pub proof fn outlet_is_assertable(lead: Lead, statement: Text, traces: [Trace], hidden: [Text]) {
+  require lead.is_for(statement, traces, traces.size, 0, hidden)
+  claim lead.outlet is none or is_assertable(traces, statement, [])
+
+  if lead.outlet is some(outlet) {
+    prove leaves_value(traces[lead.trace].steps, outlet.step, [])
+    prove reaches_value(traces[lead.trace].steps, lead.step, [])
+  }
+}
