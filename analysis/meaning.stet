@@ -173,6 +173,11 @@ pub spec fn is_earlier(a: Run, b: Run) -> Bool {
   a.trace < b.trace or (a.trace == b.trace and a.step < b.step)
 }
 
+// Whether this byte is a backslash that makes the next one plain, if a reading gets to it.
+pub spec fn is_escape(pattern: [u8], at: Int) -> Bool {
+  0 <= at < pattern.size - 1 and pattern[at] == '\\' and pattern[at + 1] is '*' | '\\'
+}
+
 // Whether a pattern from byte `from` on matches all of a name from byte `at` on. In UTF-8, no
 // character starts inside another, so matching bytes is the same as matching characters.
 pub spec fn fits(pattern: [u8], name: [u8], from: Int, at: Int) -> Bool {
@@ -182,7 +187,8 @@ pub spec fn fits(pattern: [u8], name: [u8], from: Int, at: Int) -> Bool {
   if pattern[from] == '*' {
     any next in at..name.size + 1 { fits(pattern, name, from + 1, next) }
   } else {
-    0 <= at < name.size and name[at] == pattern[from] and fits(pattern, name, from + 1, at + 1)
+    plain = if is_escape(pattern, from) { from + 1 } else { from }
+    0 <= at < name.size and name[at] == pattern[plain] and fits(pattern, name, plain + 1, at + 1)
   }
 }
 

@@ -3,6 +3,7 @@
 import json
 import unchecked { Settings, Step }
 import ./helpers { advice, report_on, run }
+import ./model
 
 test "a name with a star can be excused or hidden without others" {
   steps: List<Step> = [run("y = a * b", writes: "*p"), run("y = a - fee - b", writes: "result.tip")]
@@ -50,4 +51,33 @@ test "README's pattern for a folder matches all that's under it, in JSON too" {
     `src\vendor*`,
   ]
   expect report_on(names.map(name => run(name)), settings).excused == names[..2]
+}
+
+// Lists every word of up to `size` of these letters.
+fn all_words(letters: [Text], size: Size) -> List<Text> {
+  if size == 0 { return [""] }
+  [Text("")] + all_words(letters, size - 1).flat_map(word => letters.map(letter => word + letter))
+}
+
+// Gives the names that a pattern excuses, once it's seen that it hides the same ones.
+fn matched_by(pattern: Text, names: [Text]) -> List<Text> {
+  steps = names.map(name => Step { statement: name, writes: [name] })
+  excused = report_on(steps, Settings { excused: [pattern] }).excused
+  hiding = report_on(steps, Settings { hidden: [pattern] })
+  expect names.filter(name => hiding.reason(name)?.kind == :hidden(name)) == excused
+  excused
+}
+
+test "every name has a pattern that matches it and no other" {
+  names = all_words(["*", `\`, "é"], 4)
+  for name in names {
+    expect matched_by(name.replace(`\`, `\\`).replace("*", `\*`), names) == [name]
+  }
+}
+
+test "every short pattern matches what it does in the model" {
+  names = all_words(["*", `\`, "é"], 3)
+  for pattern in all_words(["*", `\`, "é"], 5) {
+    expect matched_by(pattern, names) == names.filter(name => model.matches_any([pattern], name))
+  }
 }

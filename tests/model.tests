@@ -121,6 +121,10 @@ pub fn constant_assertions(traces: [Trace]) -> List<Run> {
 // Tries every way of sharing out a name's characters among the stars.
 fn matches_chars(pattern: [Char], name: [Char]) -> Bool {
   first = pattern.first() else return name.is_empty()
+  if first == '\\' and pattern.get(1) is some(second) and second is '*' | '\\' {
+    return name.first() == second and matches_chars(pattern[2..], name[1..])
+  }
+
   if first != '*' {
     return name.first() == first and matches_chars(pattern[1..], name[1..])
   }
