@@ -15,6 +15,7 @@
 11. Just the unchecked statements have reasons. One is called assertable exactly when a suggestion lists it, and asserting the location given with any reason, at the end of that test, really checks it.
 12. Quarantining a test never makes a statement checked, and changes neither which statements ran nor the constant assertions.
 13. The summary says that a statement leaves nothing to check only if it had no bearing on any assertion or leftover value, in any test.
+14. Every name has a pattern that matches it and no other: the name, with a backslash before each star and each backslash.
 
 ## Other rules that a user would notice
 

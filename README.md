@@ -56,7 +56,7 @@ A `Trace` has one test's steps, in the order that they ran. Only a step's `state
 | `chain(statement)` | A shortest chain from the statement to an assertion, or none if it isn't checked. Each `Run` in it has a `trace`, a `step` and a `statement`. |
 | `constant_assertions` | A `Run` for each assertion that saw nothing but test constants, every time that a test ran it. |
 | `suggestions()` | Locations to assert at the end of a test. The first `covers` the most unchecked statements, and each later one the most of those that remain. |
-| `unused_hidden`, `unused_excused` | The hidden patterns that match no location that any step writes, and the excused patterns that match no excused statement. Each is listed once, in the order given. |
+| `unused_hidden`, `unused_excused` | The hidden patterns that match no location that any step writes, and the excused patterns that match no excused statement. Each is listed once, as it was spelled, in the order given. |
 | `summary()` | All of that but the chains, as text, with a line for each finding. Checked and excused statements are only counted. A line break or a control character in a name or a pattern is shown as an escape, such as `\u{a}`. |
 | `traces`, `settings` | What you gave it. |
 
@@ -81,7 +81,14 @@ Mark a test whose failures are ignored, since it can't stop a bug. The mark is f
 - `hidden` matches the locations that a test can't reach, such as a finished call's locals and private fields. They're never suggested.
 - `excused` matches the statements that need no check, such as logging. One that isn't checked is listed as excused instead of unchecked, and no suggestion lists or counts it. One that's checked stays checked.
 
-Both default to empty, and what they match still carries influence. A pattern matches a whole name. `*` stands for any characters, or none. Every other character stands for itself, and case matters.
+Both default to empty, and what they match still carries influence.
+
+A pattern matches a whole name, and case matters. Reading from the left, `\*` stands for one star, `\\` for one backslash, and a bare `*` for any characters, or none. Every other character stands for itself, and so does any other backslash, even at the end. To match just one name, put a backslash before each of its stars and backslashes, as in `y = a \* b`.
+
+To match all that's under the folder `src\vendor`, write `src\\vendor\\*`. With one backslash before the star, it would match only the name `src\vendor*`. Stet's backticks take a pattern as it is, but in JSON each backslash is doubled again:
+
+    Settings { excused: [`src\\vendor\\*`] }
+    {"excused": ["src\\\\vendor\\\\*"]}
 
 ## Reasons
 
@@ -129,7 +136,7 @@ These hold for any traces and settings. They're about the report's answers, and 
 
 - Settings never change the checked statements, their chains or the constant assertions.
 - A statement that ran is excused exactly when it isn't checked and matches an excused pattern.
-- Patterns match as "Settings" says, byte by byte. `unused_hidden` and `unused_excused` are as the report's table says.
+- Patterns match as "Settings" says, byte by byte. A name with a backslash before each star and each backslash matches that name and no other. `unused_hidden` and `unused_excused` are as the report's table says.
 
 **Suggestions and reasons**
 

@@ -16,7 +16,7 @@ import ./analysis/meaning {
   has_no_repeats, is_as_good, is_assertable, is_chain, is_checked, is_executed, is_first_bad_branch,
   is_first_quarantine, is_in_given_order, is_in_running_order, matters_in, matters_in_quarantine,
 }
-import ./analysis/patterns { matches_any }
+import ./analysis/patterns { Patterns }
 import ./analysis/quarantine { are_reached }
 import ./analysis/reasons { Lead, are_leads, is_reason_of }
 import ./analysis/settings as configuring
@@ -135,8 +135,9 @@ pub fn analyze(take traces: List<Trace>, take settings: Settings = Settings {}) 
   Findings { coverage, constant_assertions, leads } = examine(traces)
   executed = coverage.executed.keys()
   checked = select(executed, proof_only(traces), statement => coverage.checked.has(statement))
+  excuses = Patterns(settings.excused)
   excused = select(executed, proof_only(traces), statement => {
-    matches_any(settings.excused, statement) and not coverage.checked.has(statement)
+    excuses.matches(statement) and not coverage.checked.has(statement)
   })
 
   excused_set = Set.of(excused)
@@ -149,7 +150,7 @@ pub fn analyze(take traces: List<Trace>, take settings: Settings = Settings {}) 
   visible_leads = if settings.hidden.is_empty() {
     none
   } else {
-    some(reasons.find_leads(traces, settings.hidden))
+    some(reasons.find_leads(traces, Patterns(settings.hidden)))
   }
 
   Report {
@@ -202,7 +203,7 @@ fn examine(traces: [Trace]) -> Findings {
     found = dependencies.find(trace.steps)
     coverage.add(traces, index, influence.find_routes(trace.steps, found.inputs))
     constants.add_assertions(edit constant_assertions, traces, index, found.inputs)
-    reasons.add_leads(edit leads, traces, index, found, hidden: [])
+    reasons.add_leads(edit leads, traces, index, found, hidden: Patterns([]))
   }
 
   Findings { coverage, constant_assertions, leads }

@@ -2,7 +2,7 @@
 
 import ./dependencies { Dependencies, are_inputs_of, are_last_writers }
 import ./meaning { depends_on, is_behind, is_first_leftover, leaves_value, stands_for }
-import ./patterns { matches_any }
+import ./patterns { Patterns }
 import ./trace { Step }
 
 // A value that a location still holds when its test ends. `step` is the one that wrote it.
@@ -42,21 +42,22 @@ pub fn find(
   trace: Size,
   steps: [Step],
   found: Dependencies,
-  hidden: [Text],
+  hidden: Patterns,
   edit is_wanted: List<Bool>,
 ) -> List<Leftover> {
   proved require are_inputs_of(found.inputs, steps)
   proved require are_last_writers(found.last_writers, steps, steps.size)
   proved require is_wanted.size == steps.size and every wanted in is_wanted { not wanted }
-  claim are_leftovers_of(result, trace, steps, hidden) and is_closed(is_wanted, steps, 0)
+  claim are_leftovers_of(result, trace, steps, hidden.texts) and is_closed(is_wanted, steps, 0)
   claim every each in result { is_wanted[each.step] }
   claim every at in 0..steps.size {
-    if leaves_value(steps, at, hidden) { is_stood_for(result, steps, at) }
+    if leaves_value(steps, at, hidden.texts) { is_stood_for(result, steps, at) }
   }
 
   var leftovers = List<Leftover>()
   for at in reverse 0..steps.size {
-    invariant are_leftovers_of(leftovers, trace, steps, hidden) and is_closed(is_wanted, steps, at)
+    invariant are_leftovers_of(leftovers, trace, steps, hidden.texts)
+      and is_closed(is_wanted, steps, at)
     invariant every each in leftovers { each.step >= at and is_wanted[each.step] }
 
     invariant every step, wanted in is_wanted {
@@ -65,7 +66,7 @@ pub fn find(
 
     // No value that could be suggested has been passed over.
     invariant every done in at..steps.size {
-      if leaves_value(steps, done, hidden) { is_wanted[done] }
+      if leaves_value(steps, done, hidden.texts) { is_wanted[done] }
     }
 
     if not is_wanted[at] {
@@ -87,16 +88,16 @@ pub fn find_visible(
   steps: [Step],
   at: Size,
   last_writers: Map<Text, Size>,
-  hidden: [Text],
+  hidden: Patterns,
 ) -> Size? {
   proved require at < steps.size and are_last_writers(last_writers, steps, steps.size)
-  claim (result is not none) == leaves_value(steps, at, hidden)
+  claim (result is not none) == leaves_value(steps, at, hidden.texts)
   claim if result is some(position) {
     position < steps[at].writes.size
-      and is_first_leftover(steps, steps[at].writes[position], at, hidden)
+      and is_first_leftover(steps, steps[at].writes[position], at, hidden.texts)
   }
 
-  steps[at].writes.find_where(each => last_writers[each] == at and not matches_any(hidden, each))
+  steps[at].writes.find_where(each => last_writers[each] == at and not hidden.matches(each))
 }
 
 fn want(edit is_wanted: List<Bool>, sources: [Size]) {

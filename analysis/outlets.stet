@@ -5,6 +5,7 @@ import ./leftovers { find_visible }
 import ./meaning {
   depends_on, is_first_leftover, is_last_reached, leaves_value, reaches_value, stands_for,
 }
+import ./patterns { Patterns }
 import ./trace { Step }
 
 // A leftover value, as the step that wrote it and a position in that step's writes. Many steps may
@@ -23,15 +24,16 @@ pub spec fn is_outlet_of(outlet: Outlet?, steps: [Step], at: Int, hidden: [Text]
 }
 
 // A step only influences later ones, so one backward pass settles them all.
-pub fn find(steps: [Step], found: Dependencies, hidden: [Text]) -> List<Outlet?> {
+pub fn find(steps: [Step], found: Dependencies, hidden: Patterns) -> List<Outlet?> {
   proved require are_inputs_of(found.inputs, steps)
   proved require are_last_writers(found.last_writers, steps, steps.size)
   claim result.size == steps.size
-    and every at, outlet in result { is_outlet_of(outlet, steps, at, hidden) }
+    and every at, outlet in result { is_outlet_of(outlet, steps, at, hidden.texts) }
 
   var outlets: List<Outlet?> = List.filled(steps.size, none)
   for at in reverse 0..steps.size {
-    invariant are_reached(outlets, steps, hidden) and are_passed_back(outlets, steps, at, hidden)
+    invariant are_reached(outlets, steps, hidden.texts)
+      and are_passed_back(outlets, steps, at, hidden.texts)
 
     if outlets[at] is none
         and find_visible(steps, at, found.last_writers, hidden) is some(position) {
@@ -42,13 +44,13 @@ pub fn find(steps: [Step], found: Dependencies, hidden: [Text]) -> List<Outlet?>
     offer(edit outlets, found.inputs[at].sources, outlet)
   }
 
-  prove every at, outlet in outlets { is_outlet_of(outlet, steps, at, hidden) } by {
+  prove every at, outlet in outlets { is_outlet_of(outlet, steps, at, hidden.texts) } by {
     prove every writer in 0..steps.size {
-      if stands_for(steps, writer, at) and leaves_value(steps, writer, hidden) {
+      if stands_for(steps, writer, at) and leaves_value(steps, writer, hidden.texts) {
         is_as_late(outlet, writer)
       }
     } by {
-      outlet_is_latest(outlets, steps, at, writer, hidden)
+      outlet_is_latest(outlets, steps, at, writer, hidden.texts)
     }
   }
 

@@ -1,12 +1,24 @@
 // Matches the names of locations and statements against the patterns in the settings.
 
-import ./meaning { fits, fits_a_write, fits_any, fits_one_of, is_in_given_order }
+part proofs/patterns
+
+import ./meaning { fits, fits_a_write, fits_any, fits_one_of, is_escape, is_in_given_order }
 import ./trace { Trace }
 
-pub fn matches_any(patterns: [Text], name: Text) -> Bool {
-  claim result == fits_any(patterns, name)
+// Patterns are read once, since each may be tried on millions of names.
+pub type Patterns { pub readonly texts: List<Text>, parsed: List<Pattern> }
+  claim @parsed.size == @texts.size and every at, pattern in @parsed { pattern.text == @texts[at] }
 
-  patterns.any(pattern => matches(pattern, name))
+pub fn Patterns.new(texts: [Text]) -> Patterns {
+  claim result.texts == texts
+
+  Patterns { texts, parsed: texts.map(text => Pattern(text)) }
+}
+
+pub fn Patterns.matches(self, name: Text) -> Bool {
+  claim result == fits_any(@texts, name)
+
+  @parsed.any(pattern => pattern.matches(name))
 }
 
 // Lists the patterns that match no location that any step writes.
@@ -15,9 +27,7 @@ pub fn unused_by_writes(patterns: [Text], traces: [Trace]) -> List<Text> {
     result.has(pattern) == (patterns.has(pattern) and not fits_a_write(pattern, traces))
   }
 
-  Set.of(patterns).keys().filter(pattern => {
-    not traces.any(trace => trace.steps.any(step => matches_one_of(pattern, step.writes)))
-  })
+  without_repeats(patterns).filter(pattern => not matches_a_write(pattern, traces))
 }
 
 // Lists the patterns that match none of these names.
@@ -26,55 +36,95 @@ pub fn unused_by_names(patterns: [Text], names: [Text]) -> List<Text> {
     result.has(pattern) == (patterns.has(pattern) and not fits_one_of(pattern, names))
   }
 
-  Set.of(patterns).keys().filter(pattern => not matches_one_of(pattern, names))
+  without_repeats(patterns).filter(pattern => not matches_one_of(pattern, names))
 }
 
-fn matches_one_of(pattern: Text, names: [Text]) -> Bool {
-  claim result == fits_one_of(pattern, names)
+fn without_repeats(patterns: [Text]) -> List<Text> {
+  claim is_in_given_order(result, patterns)
+  claim every pattern: Text { result.has(pattern) == patterns.has(pattern) }
 
-  names.any(name => matches(pattern, name))
+  Set.of(patterns).keys()
+}
+
+fn matches_a_write(text: Text, traces: [Trace]) -> Bool {
+  claim result == fits_a_write(text, traces)
+
+  pattern = Pattern(text)
+  traces.any(trace => trace.steps.any(step => step.writes.any(name => pattern.matches(name))))
+}
+
+fn matches_one_of(text: Text, names: [Text]) -> Bool {
+  claim result == fits_one_of(text, names)
+
+  pattern = Pattern(text)
+  names.any(name => pattern.matches(name))
+}
+
+// A pattern, cut at each bare star.
+type Pattern { text: ProofOnly<Text>, parts: List<Part> }
+  claim are_parts_of(@parts, @text) and @parts[@parts.size - 1].end == @text.size
+
+// The bytes that a part stands for, and the position in the pattern where it ends.
+data Part { bytes: List<u8>, end: Size }
+
+fn Pattern.new(text: Text) -> Pattern {
+  claim result.text == text
+
+  var parts: List<Part> = [read_part(text, 0)]
+  while parts[parts.size - 1].end < text.size {
+    invariant are_parts_of(parts, text)
+    decreases text.size - parts[parts.size - 1].end
+
+    parts.push(read_part(text, parts[parts.size - 1].end + 1))
+  }
+
+  Pattern { text: proof_only(text), parts }
+}
+
+// Reads up to the next bare star, or else to the end.
+fn read_part(pattern: [u8], from: Size) -> Part {
+  proved require from <= pattern.size
+  claim result.starts_at(pattern, from)
+
+  var bytes = List<u8>(), at = from
+  while at < pattern.size and pattern[at] != '*' {
+    invariant from <= at <= pattern.size and bytes.size <= at
+    invariant bytes + literal_at(pattern, at) == literal_at(pattern, from)
+    invariant next_star(pattern, at) == next_star(pattern, from)
+    decreases pattern.size - at
+
+    if pattern[at] == '\\' and pattern.get(at + 1) is some('*' | '\\') { at += 1 }
+    bytes.push(pattern[at])
+    at += 1
+  }
+
+  Part { bytes, end: at }
 }
 
 // Each part between two stars is matched as early as it can be, which leaves the most room for the
 // rest. So nothing is tried twice, and the time is linear.
-fn matches(pattern: [u8], name: [u8]) -> Bool {
-  claim result == fits(pattern, name, 0, 0)
+fn Pattern.matches(self, name: [u8]) -> Bool {
+  claim result == fits(@text, name, 0, 0)
 
-  proof literal_fits(pattern, name, 0, pattern.find('*') else pattern.size, 0)
-  var star = pattern.find('*') else return pattern == name
-  if not name.starts_with(pattern[..star]) { return false }
-  var matched = star
-  while pattern[star + 1..].find('*') is some(length) {
-    invariant fits(pattern, name, 0, 0) == fits(pattern, name, star, matched)
-    decreases pattern.size - star
+  proof literal_fits(@text, name, 0, 0)
+  last = @parts.size - 1
+  if last == 0 { return name == @parts[0].bytes }
+  if not name.starts_with(@parts[0].bytes) { return false }
+  var matched = @parts[0].bytes.size
+  for at in 1..last {
+    invariant matched <= name.size
+    invariant fits(@text, name, 0, 0) == fits(@text, name, @parts[at - 1].end, matched)
 
-    proof part_fits(pattern, name, star, star + 1 + length, matched)
-    skipped = name[matched..].find_bytes(pattern[star + 1..star + 1 + length]) else return false
-    matched += skipped + length
-    star += 1 + length
+    proof part_fits(@text, name, @parts[at - 1].end, @parts[at], matched)
+    skipped = name[matched..].find_bytes(@parts[at].bytes) else return false
+    matched += skipped + @parts[at].bytes.size
   }
 
-  proof part_fits(pattern, name, star, pattern.size, matched)
-  name[matched..].ends_with(pattern[star + 1..])
-}
-
-proof fn literal_fits(pattern: [u8], name: [u8], from: Int, end: Int, at: Int) {
-  require 0 <= from <= end <= pattern.size and 0 <= at <= name.size
-  require every each in from..end { pattern[each] != '*' }
-  claim fits(pattern, name, from, at)
-    == (appears_at(name, pattern[from..end], at) and fits(pattern, name, end, at + end - from))
-  decreases end - from
-
-  if from < end and at < name.size { literal_fits(pattern, name, from + 1, end, at + 1) }
-}
-
-// A star and the part after it fit if that part is somewhere ahead, and the rest fits from there.
-proof fn part_fits(pattern: [u8], name: [u8], star: Int, end: Int, at: Int) {
-  require 0 <= star < end <= pattern.size and 0 <= at <= name.size
-  require pattern[star] == '*' and every each in star + 1..end { pattern[each] != '*' }
-
-  spec literal = pattern[star + 1..end]
-  claim fits(pattern, name, star, at) == any next in at..name.size + 1 {
-    appears_at(name, literal, next) and fits(pattern, name, end, next + literal.size)
+  proof part_fits(@text, name, @parts[last - 1].end, @parts[last], matched)
+  prove if name[matched..].ends_with(@parts[last].bytes) {
+    appears_at(name, @parts[last].bytes, name.size - @parts[last].bytes.size)
+      and fits(@text, name, @parts[last].end, name.size)
   }
+
+  name[matched..].ends_with(@parts[last].bytes)
 }

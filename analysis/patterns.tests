@@ -1,3 +1,5 @@
+fn matches(pattern: Text, name: Text) -> Bool { Patterns([pattern]).matches(name) }
+
 test "a pattern matches a whole name, and a star stands for any characters or none" {
   expect matches("a*b*b", each("abb", "a.b.b.b"))
   expect not matches("a*b*b", each("ab", "abbc", "Abb"))
@@ -6,7 +8,13 @@ test "a pattern matches a whole name, and a star stands for any characters or no
 test "every other character stands for itself" {
   expect matches("x[?].y", "x[?].y")
   expect not matches("x[?].y", each("x?.y", "x[0].y", "x[?]_y", "x[?].yz"))
-  expect matches(`a\*`, `a\b`) and not matches(`a\*`, "a*")
+  expect matches(`a\b\`, `a\b\`) and not matches(`a\b\`, each(`ab\`, `a\b`))
+}
+
+test "an escaped star or backslash stands for one, in any part of a pattern" {
+  expect matches(`a\*`, "a*") and not matches(`a\*`, `a\b`)
+  expect matches(`\**\\*\*`, `*a\b*`)
+  expect not matches(`\**\\*\*`, each(`a\b*`, "*ab*", `*a\b`))
 }
 
 test "the empty pattern matches only the empty name" {

@@ -7,6 +7,7 @@ import ./meaning {
   reaches_anything,
 }
 import ./outlets
+import ./patterns { Patterns }
 import ./trace { Step, Trace }
 
 // Whether this has each statement that matters in a quarantined test, among the first `count`
@@ -52,7 +53,7 @@ fn add_reached(edit reached: Map<Text, Size>, steps: [Step], index: Size) {
 
   found = dependencies.find(steps)
   routes = influence.find_routes(steps, found.inputs)
-  values = outlets.find(steps, found, hidden: [])
+  values = outlets.find(steps, found, hidden: Patterns([]))
   for at, step in steps {
     invariant every statement: Text {
       reached.get(statement)

@@ -6,6 +6,7 @@ import ./meaning {
   leaves_value, ran_before, reached_before, reaches_value,
 }
 import ./outlets { Outlet, is_outlet_of }
+import ./patterns { Patterns }
 import ./trace { Run, Trace }
 
 // Asserting the location at the end of the run's test would check the statement. It's `hidden` if
@@ -78,12 +79,12 @@ pub fn add_leads(
   traces: [Trace],
   index: Size,
   found: Dependencies,
-  hidden: [Text],
+  hidden: Patterns,
 ) {
-  proved require index < traces.size and are_leads(leads, traces, index, 0, hidden)
+  proved require index < traces.size and are_leads(leads, traces, index, 0, hidden.texts)
   proved require are_inputs_of(found.inputs, traces[index].steps)
   proved require are_last_writers(found.last_writers, traces[index].steps, traces[index].steps.size)
-  claim are_leads(leads, traces, index + 1, 0, hidden)
+  claim are_leads(leads, traces, index + 1, 0, hidden.texts)
 
   steps = traces[index].steps
 
@@ -95,7 +96,7 @@ pub fn add_leads(
   }
 
   for at, step in steps {
-    invariant are_leads(leads, traces, index, at, hidden)
+    invariant are_leads(leads, traces, index, at, hidden.texts)
 
     if step.is_test_code { continue }
     lead = Lead { trace: index, step: at, outlet: reached[at] }
@@ -104,9 +105,9 @@ pub fn add_leads(
   }
 }
 
-pub fn find_leads(traces: [Trace], hidden: [Text]) -> Map<Text, Lead> {
+pub fn find_leads(traces: [Trace], hidden: Patterns) -> Map<Text, Lead> {
   proved require every trace in traces { branches_point_back(trace.steps) }
-  claim are_leads(result, traces, traces.size, 0, hidden)
+  claim are_leads(result, traces, traces.size, 0, hidden.texts)
 
   var leads = Map<Text, Lead>()
   for index, trace in traces {

@@ -2,8 +2,8 @@
 
 import json { Json }
 
-// A pattern matches a whole name. `*` stands for any characters or none, and every other character
-// stands for itself.
+// A pattern matches a whole name. Reading from the left, `\*` stands for one star, `\\` for one
+// backslash, and a bare `*` for any characters or none. Every other character stands for itself.
 pub data Settings {
   // Patterns for the locations that a test can't reach. They carry influence, but aren't suggested.
   hidden: List<Text> = [],

@@ -8,6 +8,7 @@ import ./meaning {
   are_best_in_turn, are_exhaustive, branches_point_back, has_no_repeats, is_behind, is_best,
   is_first_leftover, is_promised, is_step_of, offers_value, outranks, stands_for, would_cover,
 }
+import ./patterns { Patterns }
 import ./proofs/counting { count_is_at_most }
 import ./tally { Tally, count_is_gain }
 import ./trace { Run, Step, Trace }
@@ -37,7 +38,7 @@ pub fn choose(traces: [Trace], unchecked: [Text], hidden: [Text]) -> List<Sugges
 
   var tally = Tally { unchecked: Set.of(unchecked) }
   prove tally.unchecked.keys() == unchecked
-  values = all_leftovers(traces, hidden, edit tally)
+  values = all_leftovers(traces, Patterns(hidden), edit tally)
   var candidates = Heap<Candidate>(), suggestions = List<Suggestion>()
 
   // Each pass below takes at least 1 from the candidates' total gain, so the passes never run out
@@ -105,17 +106,17 @@ pub fn choose(traces: [Trace], unchecked: [Text], hidden: [Text]) -> List<Sugges
 }
 
 // Adds each trace to the tally, and lists the leftovers in the order that breaks ties.
-fn all_leftovers(traces: [Trace], hidden: [Text], edit tally: Tally) -> List<Leftover> {
+fn all_leftovers(traces: [Trace], hidden: Patterns, edit tally: Tally) -> List<Leftover> {
   proved require every trace in traces { branches_point_back(trace.steps) }
   proved require tally.is_of(traces) and tally.gains.is_empty() and tally.covered.is_empty()
-  claim are_values_of(result, traces, traces.size, hidden) and are_counted(result, tally)
+  claim are_values_of(result, traces, traces.size, hidden.texts) and are_counted(result, tally)
   claim tally.is_of(traces)
     and tally.covered.is_empty()
     and identical(tally.unchecked, old tally.unchecked)
 
   var values = List<Leftover>()
   for index, trace in traces {
-    invariant are_values_of(values, traces, index, hidden)
+    invariant are_values_of(values, traces, index, hidden.texts)
     invariant tally.gains.size == index and tally.is_of(traces) and tally.covered.is_empty()
 
     found = dependencies.find(trace.steps)
