@@ -128,3 +128,42 @@ test "a trace's quarantine mark is true or false" with scenarios {
       and result.stderr.contains("is_quarantined")
   })
 }
+
+const small_suite = `[{"name": "t", "steps": [`
+  + `{"statement": "a", "writes": ["x"]}, {"statement": "b"},`
+  + `{"statement": "check", "reads": ["x"], "is_assertion": true, "is_test_code": true}]}]`
+
+fn refusal(word: Str) -> CommandResult {
+  CommandResult { exit_code: 2, stderr: "no statement of the program that ran is named {word}\n" }
+}
+
+test "a checked, unchecked or excused statement gets an answer" with scenarios {
+  scenarios.run(main, autostart: false, () => {
+    write_file("t.json", small_suite)
+    write_file("s.json", `{"excused": ["b"]}`)
+    answers = """
+
+      Checked in "t":
+        step 0: a
+        step 2: check
+
+      No assertion checks b
+
+      """
+
+    for files in ["t.json", "--settings s.json t.json"] {
+      expect run_command("{files} a b")
+        == CommandResult { stdout: run_command(files).stdout + answers }
+    }
+  })
+}
+
+test "the first word that isn't a statement of the program is refused" with scenarios {
+  scenarios.run(main, autostart: false, () => {
+    write_file("t.json", small_suite)
+    write_file("s.json", `{"excused": ["b"]}`)
+    expect run_command("t.json a A B") == refusal("A")
+    expect run_command("t.json check") == refusal("check")
+    expect run_command("t.json --settings s.json") == refusal("--settings")
+  })
+}
