@@ -1,3 +1,5 @@
+import shlex
+import unchecked { Step }
 import server/scenarios { CommandResult, run_command, write_file }
 
 const cart: [u8] = embed "cart.json"
@@ -165,5 +167,54 @@ test "the first word that isn't a statement of the program is refused" with scen
     expect run_command("t.json a A B") == refusal("A")
     expect run_command("t.json check") == refusal("check")
     expect run_command("t.json --settings s.json") == refusal("--settings")
+  })
+}
+
+type Role = checked | unchecked | excused | test_code | location | test_name | absent
+
+// Each of these is given with the way that it's shown.
+const odd_words: List<(Text, Text)> = [
+  ("w", "w"),
+  ("", ""),
+  ("--settings", "--settings"),
+  (`y = "é" * a\b `, `y = "é" * a\b `),
+  ("a\n\u{1b}", `a\u{a}\u{1b}`),
+  ("w".repeat(2000), "w".repeat(2000)),
+]
+
+fn trace_with(word: Text, role: Role) -> Trace {
+  step = Step {
+    statement: if role is :location | :test_name | :absent { "other" } else { word },
+    writes: [if role == :location { word } else { "x" }],
+    is_assertion: role is :checked | :test_code,
+    is_test_code: role == :test_code,
+  }
+
+  Trace {
+    name: if role == :test_name { word } else { "t" },
+    steps: [Step { statement: "a" }, step],
+  }
+}
+
+test "any word is answered if a statement of the program has that name, and else refused"
+    with scenarios {
+  scenarios.run(main, autostart: false, () => {
+    for (word, shown) in odd_words {
+      for role in Role.all {
+        write_file("t.json", json.encode([trace_with(word, role)]))
+        write_file("s.json", if role == :excused { `{"excused": ["*"]}` } else { `{}` })
+        result = run_command("--settings s.json t.json a {shlex.quote(word)} a")
+        answer = match role {
+          :checked => "\n  step 1: {shown}\n"
+          :unchecked | :excused => "\nNo assertion checks {shown}\n"
+          :test_code | :location | :test_name | :absent => {
+            expect result == refusal(shown)
+            continue
+          }
+        }
+
+        expect result.exit_code == 0 and result.stderr == "" and result.stdout.contains(answer)
+      }
+    }
   })
 }
