@@ -110,6 +110,8 @@ If the run reached several locations of that kind, the one with the latest write
     tmp/demo demo/cart.json "cart:1 total = price"
     tmp/demo --settings demo/settings.json demo/cart.json
 
+Each word after the traces' file has to be a checked, unchecked or excused statement. Otherwise the demo prints nothing on standard output, names the first other word on standard error, and exits with 2.
+
 ## What's proved
 
 These hold for any traces and settings. They're about the report's answers, and not the summary's text. A rule that compares two analyses supposes that nothing else changes between them.

@@ -6,6 +6,7 @@ import error
 import io
 import json
 import unchecked { Report, Settings, Trace }
+import unix { Stderr }
 
 fn printable(name: Str) -> Text { error.printable(name, Int.max_value()) }
 
@@ -36,7 +37,15 @@ fn main() -> u8 {
   }
 
   report = unchecked.analyze(json.decode_strict<List<Trace>>(io.read("{file}")), settings)
+  words = args[first + 1..]
+  statements = Set.of(report.checked + report.unchecked + report.excused)
+  if words.first_where(word => not statements.has(word)) is some(word) {
+    // Log.line would put quotes around some names, and cut a long one short.
+    _ = Stderr.write("no statement of the program that ran is named {printable(word)}\n")
+    return 2
+  }
+
   Console.print(report.summary())
-  for statement in args[first + 1..] { print_chain(report, statement) }
+  for statement in words { print_chain(report, statement) }
   0
 }

@@ -30,11 +30,12 @@ test "the cart's test runs every line, and checks fewer than half" with scenario
         step 4: cart:4 free_shipping = true
         step 8: test:3 assert free_shipping
 
-      No assertion checks other
+      No assertion checks cart:5 tax = total / 5
 
       """
 
-    expect run_command("cart.json 'cart:1 total = price' other") == CommandResult { stdout }
+    expect run_command("cart.json 'cart:1 total = price' 'cart:5 tax = total / 5'")
+      == CommandResult { stdout }
   })
 }
 
@@ -42,8 +43,9 @@ test "a chain's names are escaped, as the summary's are" with scenarios {
   scenarios.run(main, autostart: false, () => {
     first = `{"statement": "a", "writes": ["x"]}`
     second = `{"statement": "b\nc", "reads": ["x"], "is_assertion": true}`
-    write_file("odd.json", `[{"name": "t\r", "steps": [` + first + ", " + second + "]}]")
-    expect run_command("odd.json a 'd\te'").stdout.lines()[2..] == [
+    third = `{"statement": "d\te"}`
+    write_file("odd.json", `[{"name": "t\r", "steps": [` + "{first}, {second}, {third}]}]")
+    expect run_command("odd.json a 'd\te'").stdout.lines()[5..] == [
       `Checked in "t\u{d}":`,
       "  step 0: a",
       `  step 1: b\u{a}c`,
@@ -84,11 +86,12 @@ test "settings come before the other arguments" with scenarios {
       Values to check next:
         order.due at the end of "checkout works" would cover 2 more
 
-      No assertion checks other
+      No assertion checks cart:5 tax = total / 5
 
       """
 
-    expect run_command("--settings settings.json cart.json other") == CommandResult { stdout }
+    expect run_command("--settings settings.json cart.json 'cart:5 tax = total / 5'")
+      == CommandResult { stdout }
 
     write_file("empty.json", `{}`)
     expect run_command("--settings empty.json cart.json") == run_command("cart.json")
