@@ -221,3 +221,16 @@ test "any word is answered if a statement of the program has that name, and else
     }
   })
 }
+
+test "a chain's heading has its test's position, if another test has the same name" with scenarios {
+  scenarios.run(main, autostart: false, () => {
+    write_file("t.json", json.encode([
+      Trace { name: "t", steps: [], is_quarantined: true },
+      Trace { name: "u", steps: [Step { statement: "b", is_assertion: true }] },
+      Trace { name: "t", steps: [Step { statement: "e", is_assertion: true }] },
+    ]))
+
+    expect run_command("t.json e b").stdout.lines().filter(line => line.starts_with("Checked in"))
+      == [`Checked in "t" #2:`, `Checked in "u":`]
+  })
+}

@@ -55,6 +55,36 @@ test "each line of a summary names the test that it's about" {
     """
 }
 
+test "tests that share a name are told apart by their positions" {
+  k = Step { statement: "k", is_assertion: true, is_test_code: true }
+  report = analyze([
+    Trace { name: "t", steps: [run("a", writes: "x")] },
+    Trace { name: "u", steps: [run("b", writes: "x")] },
+    Trace {
+      name: "t",
+      steps: [run("c", writes: "x"), run("d"), run("e", writes: "y"), assertion("y"), k],
+    },
+  ])
+
+  expect report.summary() == """
+    Checked 1 of the 5 statements that ran.
+
+    Ran but never checked:
+      a
+      b
+      c
+      d (leaves nothing to check, first run in "t" #2)
+
+    Assertions that depend only on test constants:
+      k (step 4 of "t" #2)
+
+    Values to check next:
+      x at the end of "t" #0 would cover 1 more
+      x at the end of "u" would cover 1 more
+      x at the end of "t" #2 would cover 1 more
+    """
+}
+
 test "a line break or a control character in a name is shown as an escape" {
   steps: List<Step> = [
     Step { statement: "total = (a +\n  b)", writes: ["row\r1"] },
