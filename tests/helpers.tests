@@ -62,6 +62,13 @@ pub fn randomly_quarantined(traces: [Trace], seed: u64) -> List<Trace> {
   traces.map(trace => Trace { ..trace, is_quarantined: rng.below(2) == 0 })
 }
 
+// Gives each test one of a few names, some of which differ only in case or by a space.
+pub fn randomly_named(traces: [Trace], seed: u64) -> List<Trace> {
+  var rng = random.new(seed +% 2)
+  names = ["t", "t", "t", "T", "t ", ""]
+  traces.map(trace => Trace { ..trace, name: names[rng.below(names.size)] })
+}
+
 // Makes up settings that match some of a random suite's names, or all or none of them.
 pub fn random_settings(seed: u64) -> Settings {
   var rng = random.new(~seed)

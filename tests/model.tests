@@ -235,18 +235,37 @@ pub fn quarantined_test_reached(traces: [Trace], statement: Str) -> Int? {
   })
 }
 
+fn mention(traces: [Trace], index: Int) -> Text {
+  name = traces[index].name
+  if traces.count(trace => trace.name == name) > 1 { "\"{name}\" #{index}" } else { "\"{name}\"" }
+}
+
 // Gives an unchecked statement's line in the summary.
 pub fn line(traces: [Trace], settings: Settings, statement: Str) -> Text {
   why = reason(traces, settings, statement) else panic("an unchecked statement has a reason")
-  name = traces[why.run.trace].name
+  name = mention(traces, why.run.trace)
   match why.kind {
     :assertable(_) => statement
-    :hidden(location) =>
-      "{statement} (reaches only hidden values, such as {location} in \"{name}\")"
+    :hidden(location) => "{statement} (reaches only hidden values, such as {location} in {name})"
     :lost => if quarantined_test_reached(traces, statement) is some(index) {
-      "{statement} (reaches only quarantined tests, such as \"{traces[index].name}\")"
+      "{statement} (reaches only quarantined tests, such as {mention(traces, index)})"
     } else {
-      "{statement} (leaves nothing to check, first run in \"{name}\")"
+      "{statement} (leaves nothing to check, first run in {name})"
     }
   }
+}
+
+// Lists the summary's indented lines, without their indents or escapes.
+pub fn findings(traces: [Trace], settings: Settings) -> List<Text> {
+  written = traces.flat_map(trace => trace.steps.flat_map(step => step.writes))
+  unchecked_statements(traces, settings).map(statement => line(traces, settings, statement))
+    + constant_assertions(traces).map(run => {
+      "{run.statement} (step {run.step} of {mention(traces, run.trace)})"
+    })
+    + suggestions(traces, settings).map(each => {
+      name = mention(traces, each.written_by.trace)
+      "{each.location} at the end of {name} would cover {each.covers.size} more"
+    })
+    + unused(settings.hidden, written).map(pattern => "hidden: {pattern}")
+    + unused(settings.excused, excused(traces, settings)).map(pattern => "excused: {pattern}")
 }

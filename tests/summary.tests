@@ -1,7 +1,8 @@
 import json
 import unchecked { Settings, Step, Trace, analyze }
 import ./helpers {
-  assertion, random_settings, random_suite, randomly_quarantined, report_on, run, suite,
+  assertion, random_settings, random_suite, randomly_named, randomly_quarantined, report_on, run,
+  suite,
 }
 import ./model
 
@@ -156,6 +157,17 @@ test "each unchecked statement's line is the model's" (seed: u64) {
   for at, statement in report.unchecked {
     expect lines[3 + at] == "  {model.line(traces, settings, statement)}"
   }
+}
+
+test "with names that tests may share, every finding is the model's, and none is repeated" (
+  seed: u64,
+) {
+  traces = randomly_named(randomly_quarantined(random_suite(seed), seed), seed)
+  settings = random_settings(seed)
+  lines = analyze(traces, settings).summary().lines()
+  findings = lines.filter_map(line => line.strip_prefix("  ").map(rest => Text(rest)))
+  expect findings == model.findings(traces, settings)
+  expect Set.of(findings).size == findings.size
 }
 
 test "no assertion, in any test, could check what's said to leave nothing" (seed: u64) {
