@@ -58,6 +58,7 @@ A `Trace` has one test's steps, in the order that they ran. Only a step's `state
 | `suggestions()` | Locations to assert at the end of a test. The first `covers` the most unchecked statements, and each later one the most of those that remain. |
 | `unused_hidden`, `unused_excused` | The hidden patterns that match no location that any step writes, and the excused patterns that match no excused statement. Each is listed once, as it was spelled, in the order given. |
 | `summary()` | All of that but the chains, as text, with a line for each finding. Checked and excused statements are only counted. A line break or a control character in a name or a pattern is shown as an escape, such as `\u{a}`. |
+| `test_labels()` | How the summary and the demo mention each test, before any escapes: its name in quotes, and then its position from 0 if another test has exactly the same name, as in `"t" #1`. |
 | `traces`, `settings` | What you gave it. |
 
 It knows only what the traces say. A statement that matters because of what it skipped, such as an `if` that didn't overwrite a value, is unchecked unless a step names it as its `branch`.

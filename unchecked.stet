@@ -269,6 +269,24 @@ pub fn Report.suggestions(self) -> List<Suggestion> {
   choosing.choose(@traces, @unchecked, @settings.hidden)
 }
 
+// Gives each test's name in quotes, as the summary mentions it, though with nothing escaped. If
+// another test has the same name, the test's position follows, as in `"t" #1`.
+pub fn Report.test_labels(self) -> List<Text> {
+  claim never panics
+  claim terminates
+  claim result.size == @traces.size
+
+  var seen = Set<Text>(), repeated = Set<Text>()
+  for trace in @traces {
+    if seen.has(trace.name) { repeated.add(trace.name) } else { seen.add(trace.name) }
+  }
+
+  List.filled_by(@traces.size, index => {
+    name = @traces[index].name
+    if repeated.has(name) { "\"{name}\" #{index}" } else { "\"{name}\"" }
+  })
+}
+
 // Describes the unchecked statements, the constant assertions, the suggestions and the unused
 // patterns, for a person to read. Chains can be as long as their traces, so they're left to
 // `chain`.
@@ -280,19 +298,22 @@ pub fn Report.summary(self) -> Text {
   var out =
     "Checked {@checked.size} of the {executed.with_noun("statement", "statements")} that ran"
   out.add(if @excused.is_empty() { "." } else { ", and excused {@excused.size}." })
+  labels = @test_labels()
   reached = quarantine.find_reached(@traces)
-  add_section(edit out, "Ran but never checked", @unchecked.map(each => @describe(each, reached)))
+  add_section(
+    edit out,
+    "Ran but never checked",
+    @unchecked.map(each => @describe(each, reached, labels)),
+  )
   add_section(
     edit out,
     "Assertions that depend only on test constants",
-    @constant_assertions.map(run => {
-      "{run.statement} (step {run.step} of \"{@traces[run.trace].name}\")"
-    }),
+    @constant_assertions.map(run => "{run.statement} (step {run.step} of {labels[run.trace]})"),
   )
 
   add_section(edit out, "Values to check next", @suggestions().map(suggestion => {
-    name = @traces[suggestion.written_by.trace].name
-    "{suggestion.location} at the end of \"{name}\" would cover {suggestion.covers.size} more"
+    label = labels[suggestion.written_by.trace]
+    "{suggestion.location} at the end of {label} would cover {suggestion.covers.size} more"
   }))
 
   add_section(
@@ -305,16 +326,16 @@ pub fn Report.summary(self) -> Text {
   out
 }
 
-fn Report.describe(self, statement: Text, reached: Map<Text, Size>) -> Text {
+fn Report.describe(self, statement: Text, reached: Map<Text, Size>, labels: [Text]) -> Text {
   proved require @unchecked.has(statement) and are_reached(reached, @traces, @traces.size)
+  proved require labels.size == @traces.size
 
   remark = @remark(statement, reached) else return statement
-  name = @traces[remark.trace].name
+  label = labels[remark.trace]
   match remark.reach {
-    :hidden(location) =>
-      "{statement} (reaches only hidden values, such as {location} in \"{name}\")"
-    :quarantined => "{statement} (reaches only quarantined tests, such as \"{name}\")"
-    :nothing => "{statement} (leaves nothing to check, first run in \"{name}\")"
+    :hidden(location) => "{statement} (reaches only hidden values, such as {location} in {label})"
+    :quarantined => "{statement} (reaches only quarantined tests, such as {label})"
+    :nothing => "{statement} (leaves nothing to check, first run in {label})"
   }
 }
 

@@ -10,11 +10,11 @@ import unix { Stderr }
 
 fn printable(name: Str) -> Text { error.printable(name, Int.max_value()) }
 
-fn print_chain(report: Report, statement: Str) {
+fn print_chain(report: Report, labels: [Text], statement: Str) {
   chain = report.chain(statement)
     else return Console.print("\nNo assertion checks {printable(statement)}")
 
-  Console.print("\nChecked in \"{printable(report.traces[chain[0].trace].name)}\":")
+  Console.print("\nChecked in {printable(labels[chain[0].trace])}:")
   for run in chain {
     Console.print("  step {run.step}: {printable(run.statement)}")
   }
@@ -46,6 +46,7 @@ fn main() -> u8 {
   }
 
   Console.print(report.summary())
-  for statement in words { print_chain(report, statement) }
+  labels = report.test_labels()
+  for statement in words { print_chain(report, labels, statement) }
   0
 }
