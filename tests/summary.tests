@@ -184,3 +184,11 @@ test "no assertion, in any test, could check what's said to leave nothing" (seed
     expect summary.contains("  {statement} (leaves nothing") == not checkable.has(statement)
   }
 }
+
+test "the first line writes its numbers in plain digits" {
+  steps = List.filled_by(1200, at => run("s{at}", "x", "x"))
+    + [assertion("x")]
+    + List.filled_by(1100, at => run("log{at}"))
+  expect report_on(steps, Settings { excused: ["log*"] }).summary()
+    == "Checked 1200 of the 2300 statements that ran, and excused 1100."
+}
