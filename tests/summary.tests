@@ -192,3 +192,18 @@ test "the first line writes its numbers in plain digits" {
   expect report_on(steps, Settings { excused: ["log*"] }).summary()
     == "Checked 1200 of the 2300 statements that ran, and excused 1100."
 }
+
+test "every number in a summary is in plain digits" {
+  size = each(999, 1000, 1234)
+  steps = List.filled_by(size, at => run("checked{at}", "x", "x"))
+    + List.filled_by(size, at => run("unchecked{at}", "y", "y"))
+    + List.filled_by(size, at => run("log{at}"))
+    + [assertion("x"), assertion("")]
+  traces = List.filled(size, Trace { name: "t", steps: [] }) + [Trace { name: "t", steps }]
+  summary = analyze(traces, Settings { excused: ["log*"] }).summary()
+  expect summary.lines().filter(line => line.starts_with("Checked") or line.contains(`"t"`)) == [
+    "Checked {size} of the {3 * size} statements that ran, and excused {size}.",
+    "  assert  (step {3 * size + 1} of \"t\" #{size})",
+    "  y at the end of \"t\" #{size} would cover {size} more",
+  ]
+}
