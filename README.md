@@ -57,7 +57,7 @@ A `Trace` has one test's steps, in the order that they ran. Only a step's `state
 | `constant_assertions` | A `Run` for each assertion that saw nothing but test constants, every time that a test ran it. |
 | `suggestions()` | Locations to assert at the end of a test. The first `covers` the most unchecked statements, and each later one the most of those that remain. |
 | `unused_hidden`, `unused_excused` | The hidden patterns that match no location that any step writes, and the excused patterns that match no excused statement. Each is listed once, as it was spelled, in the order given. |
-| `summary()` | All of that but the chains, as text, with a line for each finding. Checked and excused statements are only counted. A line break or a control character in a name or a pattern is shown as an escape, such as `\u{a}`. |
+| `summary()` | All of that but the chains, as text, with a line for each finding. Checked and excused statements are only counted. Numbers are plain digits. A line break or a control character in a name or a pattern is shown as an escape, such as `\u{a}`. |
 | `test_labels()` | How the summary and the demo mention each test, before any escapes: its name in quotes, and then its position from 0 if another test has exactly the same name, as in `"t" #1`. |
 | `traces`, `settings` | What you gave it. |
 

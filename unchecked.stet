@@ -295,8 +295,10 @@ pub fn Report.summary(self) -> Text {
   claim terminates
 
   executed = @checked.size + @unchecked.size + @excused.size
-  var out =
-    "Checked {@checked.size} of the {executed.with_noun("statement", "statements")} that ran"
+
+  // Scripts read these numbers, and `with_noun` would put commas in one.
+  noun = if executed == 1 { "statement" } else { "statements" }
+  var out = "Checked {@checked.size} of the {executed} {noun} that ran"
   out.add(if @excused.is_empty() { "." } else { ", and excused {@excused.size}." })
   labels = @test_labels()
   reached = quarantine.find_reached(@traces)
