@@ -119,7 +119,7 @@ These hold for any traces and settings. They're about the report's answers, and 
 
 **Calls**
 
-- `analyze`, `chain`, `reason`, `suggestions` and `summary` always end, and never panic, unless memory runs out.
+- `analyze`, `chain`, `reason`, `suggestions`, `test_labels` and `summary` always end, and never panic, unless memory runs out.
 - `analyze` refuses traces exactly when a branch isn't an earlier step, and `BadBranch` names the first such branch.
 
 **What's checked**
@@ -162,9 +162,9 @@ The release of a project that adds the package repeats the proofs that rule out 
 
 ## What's only tested
 
-The summary's text and its escapes, reading traces and settings from JSON and the demo have example tests. The demo isn't proved free of panics.
+The summary's text and its escapes, the tests' labels, reading traces and settings from JSON and the demo have example tests. The demo isn't proved free of panics.
 
-The lists, the chains' lengths and starts, the constant assertions, the suggestions, the reasons and the unused patterns are also compared with a slow model on random suites, settings and quarantine marks, in case a definition in analysis/meaning.stet is wrong. The model matches patterns by characters, which tests that matching bytes comes to the same.
+The lists, the chains' lengths and starts, the constant assertions, the suggestions, the reasons, the unused patterns and the summary's findings are also compared with a slow model on random suites, settings and quarantine marks, in case a definition in analysis/meaning.stet is wrong. The model matches patterns by characters, which tests that matching bytes comes to the same.
 
 Speed and memory are only tested and measured. A million steps take up to half a second to analyze. That includes working out the reasons, so `reason` only looks one up. One match takes linear time, but each pattern is tried on each name, so 100 hidden patterns add about 6 seconds to the analysis and summary of a million locations.
 

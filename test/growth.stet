@@ -97,5 +97,10 @@ fn main() -> u8 {
     results.push(fits("shape {seed} with settings", random_shape(u64(seed)), settings))
   }
 
+  for seed in 0..3 {
+    traces = random_shape(u64(seed)).map(trace => Trace { ..trace, is_quarantined: true })
+    results.push(fits("shape {seed} in quarantine", traces))
+  }
+
   if results.has(false) { 1 } else { 0 }
 }

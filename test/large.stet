@@ -98,6 +98,33 @@ fn is_quarantined_history_uncredited() -> Bool {
     and report.unchecked.count(each => report.reason(each)?.kind == :lost) == 5000
 }
 
+// 200,000 quarantined tests have one name, and each leaves a value by a statement of its own.
+fn are_namesakes_told_apart() -> Bool {
+  traces = List.filled_by(200_000, index => {
+    Trace { name: "flaky", steps: [update("s{index}", "x")], is_quarantined: true }
+  })
+
+  lines = unchecked.analyze(traces).summary().lines().map(line => Text(line))
+  lines[3..] == List.filled_by(200_000, index => {
+    "  s{index} (reaches only quarantined tests, such as \"flaky\" #{index})"
+  })
+}
+
+// A pattern with a million escapes is tried on a million names, and one of them matches it.
+fn are_escapes_read_once() -> Bool {
+  name = `*\`.repeat(length / 2)
+  steps =
+    List.filled_by(length, at => Step { statement: "s", writes: ["v{at}"] }) + [update(name, name)]
+  patterns: List<Text> = [`\*\\`.repeat(length / 2)]
+  start = Clock.monotonic()
+  report = unchecked.analyze([Trace { name: "large", steps }], Settings {
+    hidden: patterns,
+    excused: patterns,
+  })
+
+  Clock.monotonic() - start < 10s and report.excused == [name] and report.unused_hidden.is_empty()
+}
+
 fn passes(name: Str, check: fn() -> Bool fails unchecked.BadBranch) -> Bool {
   start = Clock.monotonic()
   is_right = check()
@@ -114,6 +141,8 @@ fn main() -> u8 {
     passes("many reasons", are_reasons_quick),
     passes("a wide step", is_wide_step_searched_once),
     passes("a quarantined test", is_quarantined_history_uncredited),
+    passes("tests with one name", are_namesakes_told_apart),
+    passes("many escapes", are_escapes_read_once),
   ]
 
   if results.has(false) { 1 } else { 0 }
