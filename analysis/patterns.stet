@@ -72,7 +72,6 @@ fn Pattern.new(text: Text) -> Pattern {
 
   var parts: List<Part> = [read_part(text, 0)]
   while parts[parts.size - 1].end < text.size {
-    invariant are_parts_of(parts, text)
     decreases text.size - parts[parts.size - 1].end
 
     parts.push(read_part(text, parts[parts.size - 1].end + 1))
@@ -88,7 +87,6 @@ fn read_part(pattern: [u8], from: Size) -> Part {
 
   var bytes = List<u8>(), at = from
   while at < pattern.size and pattern[at] != '*' {
-    invariant from <= at <= pattern.size and bytes.size <= at
     invariant bytes + literal_at(pattern, at) == literal_at(pattern, from)
     invariant next_star(pattern, at) == next_star(pattern, from)
     decreases pattern.size - at
@@ -112,7 +110,6 @@ fn Pattern.matches(self, name: [u8]) -> Bool {
   if not name.starts_with(@parts[0].bytes) { return false }
   var matched = @parts[0].bytes.size
   for at in 1..last {
-    invariant matched <= name.size
     invariant fits(@text, name, 0, 0) == fits(@text, name, @parts[at - 1].end, matched)
 
     proof part_fits(@text, name, @parts[at - 1].end, @parts[at], matched)

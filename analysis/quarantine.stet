@@ -32,8 +32,6 @@ pub fn find_reached(traces: [Trace]) -> Map<Text, Size> {
 
   var reached = Map<Text, Size>()
   for index, trace in traces {
-    invariant are_reached(reached, traces, index)
-
     if trace.is_quarantined { add_reached(edit reached, trace.steps, index) }
   }
 

@@ -156,9 +156,4 @@ fn Lead.run(self, statement: Text) -> Run { Run { trace: @trace, step: @step, st
 pub proof fn outlet_is_assertable(lead: Lead, statement: Text, traces: [Trace], hidden: [Text]) {
   require lead.is_for(statement, traces, traces.size, 0, hidden)
   claim lead.outlet is none or is_assertable(traces, statement, [])
-
-  if lead.outlet is some(outlet) {
-    prove leaves_value(traces[lead.trace].steps, outlet.step, [])
-    prove reaches_value(traces[lead.trace].steps, lead.step, [])
-  }
 }
