@@ -85,6 +85,9 @@ fn read_part(pattern: [u8], from: Size) -> Part {
   proved require from <= pattern.size
   claim result.starts_at(pattern, from)
 
+  // This follows, but it's short enough for a caller's build to see that the loop above ends.
+  claim from <= result.end <= pattern.size
+
   var bytes = List<u8>(), at = from
   while at < pattern.size and pattern[at] != '*' {
     invariant bytes + literal_at(pattern, at) == literal_at(pattern, from)
