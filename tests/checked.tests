@@ -1,4 +1,4 @@
-import unchecked { BadBranch, Step, analyze }
+import unchecked { BadBranch, Step, Trace, analyze }
 import ./helpers { assertion, random_suite, report_on, run, set_up, suite }
 import ./model
 
@@ -32,6 +32,18 @@ test "a branch is checked with what it governed, and not the other way around" {
 
   expect report.checked == ["flag", "outer if", "inner if", "used"]
   expect report.unchecked == ["unused"]
+}
+
+test "a branch that governs no step isn't checked, whatever it skipped" {
+  steps: List<Step> = [run("x = 1", writes: "x"), run("if c", reads: "c"), assertion("x")]
+  report = analyze([Trace { name: "t", steps }])
+  expect report.checked == ["x = 1"]
+  expect report.summary() == """
+    Checked 1 of the 2 statements that ran.
+
+    Ran but never checked:
+      if c (leaves nothing to check, first run in "t")
+    """
 }
 
 test "one checked run of a statement is enough, but doesn't check what fed its other runs" {

@@ -1,4 +1,4 @@
-import unchecked { Run, Step, analyze }
+import unchecked { Run, Step, Trace, analyze }
 import ./helpers { assertion, random_suite, report_on, run, set_up, suite }
 import ./model
 
@@ -19,6 +19,22 @@ test "an assertion that reads nothing, or only what the test made up, is constan
 
 test "a constant of the program isn't a test constant" {
   expect constant_steps([run("return 5", writes: "x"), assertion("x")]) == []
+}
+
+test "an assertion of the program can be both checked and constant" {
+  guard = Step { statement: "guard", reads: ["n"], is_assertion: true }
+  expect analyze([Trace { name: "t", steps: [set_up("one", writes: "n"), guard] }]).summary() == """
+    Checked 1 of the 1 statement that ran.
+
+    Assertions that depend only on test constants:
+      guard (step 1 of "t")
+    """
+}
+
+test "a trace that marks no test code is all program, and has no test constants" {
+  unmarked = Step { statement: "assert n", reads: ["n"], is_assertion: true }
+  expect report_on([run("n = 1", writes: "n"), unmarked]).summary()
+    == "Checked 2 of the 2 statements that ran."
 }
 
 test "a test that overwrites the program's answer checks only itself" {

@@ -28,6 +28,20 @@ test "a later suggestion is ranked by what the earlier ones leave" {
   ]) == ["first: a b d", "other: e f", "twin: c"]
 }
 
+test "suggestions are chosen one at a time, even if fewer would cover as much" {
+  tests = [("left", "a b e"), ("right", "c d f"), ("wide", "a b c d")]
+  traces = tests.map(((name, statements)) => {
+    Trace { name, steps: statements.words().map(statement => run(statement, "x", "x")) }
+  })
+
+  expect analyze(traces).summary().lines().last_items(4) == [
+    "Values to check next:",
+    `  x at the end of "wide" would cover 4 more`,
+    `  x at the end of "left" would cover 1 more`,
+    `  x at the end of "right" would cover 1 more`,
+  ]
+}
+
 test "a statement counts once, however often it ran" {
   again = run("loop", reads: "sum", writes: "sum")
   steps: List<Step> = [

@@ -86,6 +86,31 @@ test "tests that share a name are told apart by their positions" {
     """
 }
 
+test "only exactly the same name adds a position to a label, and a label isn't escaped" {
+  names: List<Text> = ["t", "T", "t ", "t", "", "a\nb"]
+  expect analyze(names.map(name => Trace { name, steps: [] })).test_labels()
+    == [`"t" #0`, `"T"`, `"t "`, `"t" #3`, `""`, "\"a\nb\""]
+}
+
+test "a hidden value is mentioned before a quarantined test" {
+  traces: List<Trace> = [
+    Trace { name: "t", steps: [run("a", writes: "_h")] },
+    Trace {
+      name: "t",
+      steps: [run("a", writes: "x"), run("b", writes: "y")],
+      is_quarantined: true,
+    },
+  ]
+
+  expect analyze(traces, Settings { hidden: ["_*"] }).summary() == """
+    Checked 0 of the 2 statements that ran.
+
+    Ran but never checked:
+      a (reaches only hidden values, such as _h in "t" #0)
+      b (reaches only quarantined tests, such as "t" #1)
+    """
+}
+
 test "a line break or a control character in a name is shown as an escape" {
   steps: List<Step> = [
     Step { statement: "total = (a +\n  b)", writes: ["row\r1"] },
