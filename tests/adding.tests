@@ -1,9 +1,10 @@
 import unchecked { Step, analyze }
-import ./helpers { assertion, random_suite, report_on, run }
+import ./helpers { assertion, report_on, run }
+import ./mixes { each_mix }
 
 test "an assertion that's inserted anywhere loses no checked statement" (seed: u64, reads: u8) {
-  traces = random_suite(seed)
-  before = analyze(traces)
+  before = each_mix(seed)
+  traces = before.traces
 
   // As in `assert stack.pop() == 3`, it may change what it reads, or keep a value of its own.
   location = "v{reads % 4}"
@@ -15,7 +16,7 @@ test "an assertion that's inserted anywhere loses no checked statement" (seed: u
     }
 
     longer[0].steps.insert(gap, added)
-    expect Set.of(analyze(longer).checked).has_all(Set.of(before.checked))
+    expect Set.of(analyze(longer, before.settings).checked).has_all(Set.of(before.checked))
   }
 }
 

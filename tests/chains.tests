@@ -1,6 +1,5 @@
 import unchecked { Run, Step, analyze }
-import ./helpers { assertion, random_suite, report_on, run, set_up, suite }
-import ./model
+import ./helpers { assertion, report_on, run, set_up, suite }
 
 test "a chain follows values and branches, through test code too" {
   report = report_on([
@@ -47,29 +46,4 @@ test "an earlier test wins a tie, even if its run is at a later step" {
 test "an assertion in the program is its own chain" {
   report = report_on([Step { statement: "inline", is_assertion: true }])
   expect report.chain("inline") == [Run { trace: 0, step: 0, statement: "inline" }]
-}
-
-test "each checked statement has a real chain, as short as the model's" (seed: u64) {
-  traces = random_suite(seed)
-  report = analyze(traces)
-  for statement in report.unchecked { expect report.chain(statement) is none }
-  for statement in report.checked {
-    chain = report.chain(statement) else panic("{statement} has no chain")
-    steps = traces[chain[0].trace].steps
-    expect chain[0].statement == statement and steps[chain[chain.size - 1].step].is_assertion
-    for at in 1..chain.size {
-      expect model.sources(steps, chain[at].step).has(chain[at - 1].step)
-    }
-
-    expect chain.size == traces.filter_map(trace => model.chain_size(trace.steps, statement)).min()
-  }
-}
-
-test "each chain starts where the model's does" (seed: u64) {
-  // With so few statements, most have several runs that tie.
-  traces = random_suite(seed, statements: 3)
-  report = analyze(traces)
-  for statement in report.checked {
-    expect report.chain(statement)?.first() == model.chain_start(traces, statement)
-  }
 }

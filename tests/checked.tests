@@ -1,6 +1,5 @@
 import unchecked { BadBranch, Step, Trace, analyze }
-import ./helpers { assertion, random_suite, report_on, run, set_up, suite }
-import ./model
+import ./helpers { assertion, report_on, run, set_up, suite }
 
 test "a statement is checked if its value reaches an assertion" {
   report = report_on([
@@ -96,12 +95,4 @@ test "a branch has to be an earlier step" {
 test "a refusal names the first bad branch" {
   bad: List<Step> = [run("a"), run("b", branch: 0), run("c", branch: 7), run("d", branch: 8)]
   expect analyze(suite([[], bad, bad])) fails BadBranch { trace: 1, step: 2, branch: 7 }
-}
-
-test "the lists are the model's" (seed: u64) {
-  traces = random_suite(seed)
-  report = analyze(traces)
-  checked = model.checked(traces)
-  expect report.checked == model.executed(traces).filter(statement => checked.has(statement))
-  expect report.unchecked == model.executed(traces).filter(statement => not checked.has(statement))
 }

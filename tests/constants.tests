@@ -1,6 +1,5 @@
 import unchecked { Run, Step, Trace, analyze }
-import ./helpers { assertion, random_suite, report_on, run, set_up, suite }
-import ./model
+import ./helpers { assertion, report_on, run, set_up, suite }
 
 fn constant_steps(steps: List<Step>) -> List<Size> {
   report_on(steps).constant_assertions.map(found => found.step)
@@ -65,9 +64,4 @@ test "each test is judged on its own" {
   ]))
 
   expect report.constant_assertions == [Run { trace: 1, step: 1, statement: "assert x" }]
-}
-
-test "the constant assertions are the model's" (seed: u64) {
-  traces = random_suite(seed)
-  expect analyze(traces).constant_assertions == model.constant_assertions(traces)
 }

@@ -1,5 +1,6 @@
 import unchecked { Settings, Step, analyze }
-import ./helpers { advice, assertion, random_settings, random_suite, report_on, run, set_up }
+import ./helpers { advice, assertion, report_on, run, set_up }
+import ./mixes { each_mix }
 import ./model
 
 const no_logs = Settings { excused: ["log*"] }
@@ -32,15 +33,9 @@ test "an excused statement is listed once, and test code isn't listed" {
     == ["log2", "log1"]
 }
 
-test "the excused and unchecked statements are the model's" (seed: u64) {
-  report = analyze(random_suite(seed), random_settings(seed))
-  expect report.excused == model.excused(report.traces, report.settings)
-  expect report.unchecked == model.unchecked_statements(report.traces, report.settings)
-}
-
 test "settings change no checked statement, chain or constant assertion" (seed: u64) {
-  plain = analyze(random_suite(seed))
-  report = analyze(plain.traces, random_settings(seed))
+  report = each_mix(seed)
+  plain = analyze(report.traces)
   expect report.checked == plain.checked
   expect report.constant_assertions == plain.constant_assertions
   for statement in model.executed(plain.traces) {

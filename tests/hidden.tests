@@ -1,6 +1,6 @@
 import random
 import unchecked { Settings, Step, analyze }
-import ./helpers { advice, random_settings, random_suite, run }
+import ./helpers { advice, run }
 import ./model
 
 test "a hidden value carries influence, and the value that fed it is suggested instead" {
@@ -17,12 +17,6 @@ test "a step's first location that isn't hidden is suggested" {
   steps: List<Step> = [run("a", writes: "_p q r")]
   expect advice(steps, Settings { hidden: ["_*"] }) == ["q: a"]
   expect advice(steps, Settings { hidden: ["*"] }) == []
-}
-
-test "with settings, the suggestions are the model's" (seed: u64) {
-  traces = random_suite(seed)
-  settings = random_settings(seed)
-  expect analyze(traces, settings).suggestions() == model.suggestions(traces, settings)
 }
 
 // The last two letters end in the same byte.

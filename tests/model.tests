@@ -51,7 +51,7 @@ pub fn checked(traces: [Trace]) -> Set<Text> {
 }
 
 // Counts the steps in a shortest chain, by widening a ring of steps around the assertions.
-pub fn chain_size(steps: [Step], statement: Str) -> Int? {
+fn chain_size(steps: [Step], statement: Str) -> Int? {
   var ring = List.filled_by(steps.size, at => Int(at)).filter(at => steps[at].is_assertion)
   for size in 1..=steps.size {
     if ring.any(at => steps[at].statement == statement and not steps[at].is_test_code) {
@@ -181,6 +181,10 @@ pub fn suggestions(traces: [Trace], settings: Settings = Settings {}) -> List<Su
   }
 }
 
+pub fn written(traces: [Trace]) -> List<Text> {
+  traces.flat_map(trace => trace.steps.flat_map(step => step.writes))
+}
+
 pub fn unused(patterns: [Text], names: [Text]) -> List<Text> {
   var found = List<Text>()
   for pattern in patterns {
@@ -241,7 +245,7 @@ fn mention(traces: [Trace], index: Int) -> Text {
 }
 
 // Gives an unchecked statement's line in the summary.
-pub fn line(traces: [Trace], settings: Settings, statement: Str) -> Text {
+fn line(traces: [Trace], settings: Settings, statement: Str) -> Text {
   why = reason(traces, settings, statement) else panic("an unchecked statement has a reason")
   name = mention(traces, why.run.trace)
   match why.kind {
@@ -257,7 +261,6 @@ pub fn line(traces: [Trace], settings: Settings, statement: Str) -> Text {
 
 // Lists the summary's indented lines, without their indents or escapes.
 pub fn findings(traces: [Trace], settings: Settings) -> List<Text> {
-  written = traces.flat_map(trace => trace.steps.flat_map(step => step.writes))
   unchecked_statements(traces, settings).map(statement => line(traces, settings, statement))
     + constant_assertions(traces).map(run => {
       "{run.statement} (step {run.step} of {mention(traces, run.trace)})"
@@ -266,6 +269,6 @@ pub fn findings(traces: [Trace], settings: Settings) -> List<Text> {
       name = mention(traces, each.written_by.trace)
       "{each.location} at the end of {name} would cover {each.covers.size} more"
     })
-    + unused(settings.hidden, written).map(pattern => "hidden: {pattern}")
+    + unused(settings.hidden, written(traces)).map(pattern => "hidden: {pattern}")
     + unused(settings.excused, excused(traces, settings)).map(pattern => "excused: {pattern}")
 }

@@ -1,6 +1,6 @@
 import unchecked { BadBranch, Reason, Run, Settings, Step, Trace, analyze }
-import ./helpers { assertion, random_settings, random_suite, randomly_quarantined, run, set_up }
-import ./model
+import ./helpers { assertion, run, set_up }
+import ./mixes { each_mix }
 
 fn flaky(steps: List<Step>) -> Trace { Trace { name: "flaky", steps, is_quarantined: true } }
 
@@ -121,35 +121,15 @@ test "a write in a quarantined test uses a hidden pattern" {
   expect report.unused_hidden == ["tmp*"]
 }
 
-test "with quarantined tests, the lists and the chains are the model's" (seed: u64) {
-  // With 3 statements, most have runs in several tests that tie.
-  traces = randomly_quarantined(random_suite(seed, statements: each(3, 12)), seed)
-  settings = random_settings(seed)
-  report = analyze(traces, settings)
-  checked = model.checked(traces)
-  expect report.checked == model.executed(traces).filter(statement => checked.has(statement))
-  expect report.unchecked == model.unchecked_statements(traces, settings)
-  expect report.excused == model.excused(traces, settings)
-  expect report.constant_assertions == model.constant_assertions(traces)
-
-  written = traces.flat_map(trace => trace.steps.flat_map(step => step.writes))
-  expect report.unused_hidden == model.unused(settings.hidden, written)
-  expect report.unused_excused == model.unused(settings.excused, model.excused(traces, settings))
-  for statement in model.executed(traces) {
-    chain = report.chain(statement)
-    expect chain?.first() == model.chain_start(traces, statement)
-    expect chain?.size == model.shortest_chain_size(traces, statement)
-  }
-}
-
 test "quarantining checks nothing new, and keeps what ran and what's constant" (seed: u64) {
-  before = analyze(randomly_quarantined(random_suite(seed), seed))
+  before = each_mix(seed)
   for index in 0..before.traces.size {
     var traces = before.traces
     traces[index].is_quarantined = true
-    after = analyze(traces)
+    after = analyze(traces, before.settings)
     expect Set.of(before.checked).has_all(Set.of(after.checked))
-    expect Set.of(after.checked + after.unchecked) == Set.of(before.checked + before.unchecked)
+    expect Set.of(after.checked + after.unchecked + after.excused)
+      == Set.of(before.checked + before.unchecked + before.excused)
     expect after.constant_assertions == before.constant_assertions
   }
 }

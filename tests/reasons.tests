@@ -1,8 +1,6 @@
 import unchecked { ReasonKind, Report, Settings, analyze }
-import ./helpers {
-  assertion, random_settings, random_suite, randomly_quarantined, report_on, run, set_up, suite,
-}
-import ./model
+import ./helpers { assertion, report_on, run, set_up, suite }
+import ./mixes { each_mix }
 
 const no_privates = Settings { hidden: ["_*"] }
 
@@ -74,27 +72,8 @@ test "only an unchecked statement has a reason" {
   expect report.reason(each("log1", "a", "b", "never ran", "")) is none
 }
 
-test "the reasons are the model's" (seed: u64, has_settings: Bool) {
-  traces = random_suite(seed)
-  settings = if has_settings { random_settings(seed) } else { Settings {} }
-  report = analyze(traces, settings)
-  for statement in model.executed(traces) {
-    expect report.reason(statement) == model.reason(traces, settings, statement)
-  }
-}
-
-test "with quarantined tests, the reasons are the model's" (seed: u64) {
-  traces = randomly_quarantined(random_suite(seed), seed)
-  settings = each(Settings {}, random_settings(seed))
-  report = analyze(traces, settings)
-  for statement in model.executed(traces) {
-    expect report.reason(statement) == model.reason(traces, settings, statement)
-  }
-}
-
 test "just the suggested statements are assertable, and a reason's location checks it" (seed: u64) {
-  unmarked = random_suite(seed, max_steps: 40)
-  report = analyze(each(unmarked, randomly_quarantined(unmarked, seed)), random_settings(seed))
+  report = each_mix(seed, max_steps: 40)
   suggested = report.suggestions().flat_map(each => each.covers)
   for statement in report.unchecked {
     reason = report.reason(statement) else panic("an unchecked statement has a reason")

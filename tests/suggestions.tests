@@ -1,9 +1,6 @@
-import unchecked { Run, Settings, Step, Suggestion, Trace, analyze }
-import ./helpers {
-  advice, assertion, random_settings, random_suite, randomly_quarantined, report_on, run, set_up,
-  suite,
-}
-import ./model
+import unchecked { Report, Run, Step, Suggestion, Trace, analyze }
+import ./helpers { advice, assertion, report_on, run, set_up, suite }
+import ./mixes { each_mix, suite_of_many_statements }
 
 test "the value with the most behind it comes first, and checked statements don't count" {
   expect advice([
@@ -74,25 +71,15 @@ test "a history can end on either side of a batch of 64 statements" {
   expect advice(names.map(name => run(name, "x", "x"))) == ["x: {names.join(" ")}"]
 }
 
-test "the suggestions are the model's" (seed: u64) {
-  traces = random_suite(seed)
-  expect analyze(traces).suggestions() == model.suggestions(traces)
-}
-
-test "the suggestions are the model's when there are several batches of statements" {
-  traces = random_suite(u64(each(0..12)), max_steps: 250, statements: 400)
-  expect analyze(traces).suggestions() == model.suggestions(traces)
-}
-
 // Asserts each suggestion in turn, and sees what the analysis then calls checked.
-fn expect_promises_kept(original: List<Trace>, settings: Settings = Settings {}) {
-  var report = analyze(original, settings)
+fn expect_promises_kept(take original: Report) {
+  var report = original
   excused = report.excused
   for suggestion in report.suggestions() {
     var traces = report.traces
     traces[suggestion.written_by.trace].steps.push(assertion(suggestion.location))
     promised = Set.of(report.checked + suggestion.covers + excused)
-    report = analyze(traces, settings)
+    report = analyze(traces, report.settings)
     expect Set.of(report.checked + excused) == promised
   }
 
@@ -100,28 +87,11 @@ fn expect_promises_kept(original: List<Trace>, settings: Settings = Settings {})
 }
 
 test "asserting each suggestion in turn checks just what it promised" (seed: u64) {
-  expect_promises_kept(random_suite(seed))
-  expect_promises_kept(random_suite(seed), random_settings(seed))
-}
-
-test "with quarantined tests, suggestions are the model's and keep their promises" (seed: u64) {
-  traces = randomly_quarantined(random_suite(seed), seed)
-  settings = each(Settings {}, random_settings(seed))
-  expect analyze(traces, settings).suggestions() == model.suggestions(traces, settings)
-  expect_promises_kept(traces, settings)
-}
-
-// The first test puts 200 statements in order, and leaves no value. The others then run them in any
-// order.
-fn suite_of_many_statements(seed: u64) -> List<Trace> {
-  numbering = Trace { name: "numbering", steps: List.filled_by(200, n => run("s{n}")) }
-  [numbering] + random_suite(seed, max_steps: 60, statements: 200)
+  expect_promises_kept(each_mix(seed))
 }
 
 test "suggestions keep their promises when tests share many statements" (seed: u64) {
-  traces = suite_of_many_statements(seed)
-  expect analyze(traces).suggestions() == model.suggestions(traces)
-  expect_promises_kept(traces)
+  expect_promises_kept(analyze(suite_of_many_statements(seed)))
 }
 
 test "a suggestion lists statements in the order that they first ran" {

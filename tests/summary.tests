@@ -1,9 +1,7 @@
 import json
 import unchecked { Settings, Step, Trace, analyze }
-import ./helpers {
-  assertion, random_settings, random_suite, randomly_named, randomly_quarantined, report_on, run,
-  suite,
-}
+import ./helpers { assertion, report_on, run, suite }
+import ./mixes { each_mix }
 import ./model
 
 test "a summary leaves out the sections that are empty" {
@@ -174,34 +172,13 @@ test "reasons and patterns are escaped too" {
   ]
 }
 
-test "each unchecked statement's line is the model's" (seed: u64) {
-  traces = randomly_quarantined(random_suite(seed), seed)
-  settings = each(Settings {}, random_settings(seed))
-  report = analyze(traces, settings)
-  lines = report.summary().lines()
-  for at, statement in report.unchecked {
-    expect lines[3 + at] == "  {model.line(traces, settings, statement)}"
-  }
-}
-
-test "with names that tests may share, every finding is the model's, and none is repeated" (
-  seed: u64,
-) {
-  traces = randomly_named(randomly_quarantined(random_suite(seed), seed), seed)
-  settings = random_settings(seed)
-  lines = analyze(traces, settings).summary().lines()
-  findings = lines.filter_map(line => line.strip_prefix("  ").map(rest => Text(rest)))
-  expect findings == model.findings(traces, settings)
-  expect Set.of(findings).size == findings.size
-}
-
 test "no assertion, in any test, could check what's said to leave nothing" (seed: u64) {
-  var traces = random_suite(seed)
-  report = analyze(randomly_quarantined(traces, seed), random_settings(seed))
+  report = each_mix(seed)
   summary = report.summary()
+  var traces = report.traces
   for edit trace in traces {
-    written = trace.steps.flat_map(step => step.writes)
-    trace.steps.push(assertion(written.join(" ")))
+    trace.is_quarantined = false
+    trace.steps.push(assertion(model.written([trace]).join(" ")))
   }
 
   checkable = analyze(traces).checked

@@ -1,6 +1,5 @@
 import unchecked { Settings, analyze }
-import ./helpers { assertion, random_settings, random_suite, report_on, run, set_up }
-import ./model
+import ./helpers { assertion, report_on, run, set_up }
 
 test "patterns may share a name, and an excuse for a checked statement is unused" {
   settings = Settings { hidden: ["x", "*", "z"], excused: ["log*", "log*"] }
@@ -17,13 +16,4 @@ test "any step's write uses a hidden pattern, and only an excused statement uses
 
   expect report.unused_hidden == ["set up", "read", "log", "l*"]
   expect report.unused_excused == ["written", "set up", "read"]
-}
-
-test "the unused patterns are the model's" (seed: u64) {
-  traces = random_suite(seed)
-  settings = random_settings(seed)
-  report = analyze(traces, settings)
-  written = traces.flat_map(trace => trace.steps.flat_map(step => step.writes))
-  expect report.unused_hidden == model.unused(settings.hidden, written)
-  expect report.unused_excused == model.unused(settings.excused, model.excused(traces, settings))
 }
