@@ -4,14 +4,11 @@
 import random
 import tasks
 import unchecked { Settings, Step, Trace }
+import ./steps { update }
 
 // Each needs a few hundred bytes a step, and a few seconds for the largest of these.
 const bytes_per_step = 1000
 const time_limit = 40s
-
-fn update(statement: Text, location: Str) -> Step {
-  Step { statement, reads: [location], writes: [location] }
-}
 
 fn store(at: Size) -> Step {
   Step { statement: "store", reads: ["x"], writes: ["items[{at}]"] }

@@ -1,12 +1,9 @@
 // Runs long traces through the package, in the shapes that would make a plain search quadratic.
 
 import unchecked { Reason, Report, Run, Settings, Step, Trace }
+import ./steps { update }
 
 const length = 1_000_000
-
-fn update(statement: Text, location: Str) -> Step {
-  Step { statement, reads: [location], writes: [location] }
-}
 
 // One value passes through 10,000 statements, again and again.
 fn history(size: Size) -> List<Step> { List.filled_by(size, at => update("s{at % 10_000}", "x")) }
