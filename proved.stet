@@ -6,12 +6,12 @@
 part proofs/asserting, proofs/quarantining, proofs/reasons
 
 import ./analysis/constants { are_constant_assertions }
-import ./analysis/leftovers { stand_in_has_statement }
+import ./analysis/leftovers { statement_stays_behind }
 import ./analysis/meaning {
   are_best_in_turn, are_exhaustive, branches_point_back, checks, depends_on, fits, fits_any,
   has_bearing, is_assertable, is_behind, is_best, is_checked, is_earlier, is_executed,
   is_first_lead, is_latest_write, is_leftover, is_promised, is_run_of, is_step_of, leaves_value,
-  offers_value, stands_for, would_cover,
+  offers_value, derives_from, would_cover,
 }
 import ./analysis/proofs/counting { count_is_at_most }
 import ./unchecked { Report, Run, Settings, Step, Suggestion, Trace, analyze }
@@ -34,20 +34,20 @@ spec fn is_kept(before: Step, after: Step, gap: Int) -> Bool {
 
 // Whether a new step at `gap` comes between a write and a step that read it, and overwrites that
 // value without checking it.
-spec fn hides_value(before: [Step], added: Step, gap: Int, reader: Int, location: Text) -> Bool {
+spec fn cuts_off_write(before: [Step], added: Step, gap: Int, reader: Int, location: Text) -> Bool {
   added.writes.has(location)
     and not (added.is_assertion and added.reads.has(location))
     and any writer in 0..gap { is_latest_write(before, location, writer, reader) }
 }
 
-// Whether a trace has all of its old steps, around a new one at `gap` that hides no value from the
-// later ones. If the gap is at the end, then any steps may follow, or none.
+// Whether a trace has all of its old steps, around a new one at `gap` that cuts no write off from
+// the later ones. If the gap is at the end, then any steps may follow, or none.
 pub spec fn is_extended(before: [Step], after: [Step], gap: Int) -> Bool {
   0 <= gap <= before.size and every at, step in before {
     moved(at, gap) < after.size
       and is_kept(step, after[moved(at, gap)], gap)
       and every location in step.reads {
-        at < gap or not hides_value(before, after[gap], gap, at, location)
+        at < gap or not cuts_off_write(before, after[gap], gap, at, location)
       }
   }
 }

@@ -17,7 +17,7 @@ import ./analysis/meaning {
   is_first_quarantine, is_in_given_order, is_in_running_order, matters_in, matters_in_quarantine,
 }
 import ./analysis/patterns { Patterns }
-import ./analysis/quarantine { are_reached }
+import ./analysis/quarantine { are_first_quarantines }
 import ./analysis/reasons { Lead, are_leads, is_reason_of }
 import ./analysis/settings as configuring
 import ./analysis/suggestions as choosing
@@ -301,11 +301,11 @@ pub fn Report.summary(self) -> Text {
   var out = "Checked {@checked.size} of the {executed} {noun} that ran"
   out.add(if @excused.is_empty() { "." } else { ", and excused {@excused.size}." })
   labels = @test_labels()
-  reached = quarantine.find_reached(@traces)
+  quarantines = quarantine.find_first_quarantines(@traces)
   add_section(
     edit out,
     "Ran but never checked",
-    @unchecked.map(each => @describe(each, reached, labels)),
+    @unchecked.map(each => @describe(each, quarantines, labels)),
   )
   add_section(
     edit out,
@@ -328,11 +328,12 @@ pub fn Report.summary(self) -> Text {
   out
 }
 
-fn Report.describe(self, statement: Text, reached: Map<Text, Size>, labels: [Text]) -> Text {
-  proved require @unchecked.has(statement) and are_reached(reached, @traces, @traces.size)
+fn Report.describe(self, statement: Text, quarantines: Map<Text, Size>, labels: [Text]) -> Text {
+  proved require @unchecked.has(statement)
+    and are_first_quarantines(quarantines, @traces, @traces.size)
   proved require labels.size == @traces.size
 
-  remark = @remark(statement, reached) else return statement
+  remark = @remark(statement, quarantines) else return statement
   label = labels[remark.trace]
   match remark.reach {
     :hidden(location) => "{statement} (reaches only hidden values, such as {location} in {label})"
@@ -345,8 +346,9 @@ fn Report.describe(self, statement: Text, reached: Map<Text, Size>, labels: [Tex
 type Reach = hidden(location: Text) | quarantined | nothing
 data Remark { reach: Reach, trace: Size }
 
-fn Report.remark(self, statement: Text, reached: Map<Text, Size>) -> Remark? {
-  proved require @unchecked.has(statement) and are_reached(reached, @traces, @traces.size)
+fn Report.remark(self, statement: Text, quarantines: Map<Text, Size>) -> Remark? {
+  proved require @unchecked.has(statement)
+    and are_first_quarantines(quarantines, @traces, @traces.size)
   claim if result is some(remark) { remark.trace < @traces.size }
 
   // Only a statement that matters in no test looks dead.
@@ -367,7 +369,7 @@ fn Report.remark(self, statement: Text, reached: Map<Text, Size>) -> Remark? {
   reason = @reason(statement) else never
   if reason.kind is :hidden(location) {
     Remark { reach: :hidden(location), trace: reason.run.trace }
-  } else if reached.get(statement) is some(trace) {
+  } else if quarantines.get(statement) is some(trace) {
     Remark { reach: :quarantined, trace }
   } else {
     Remark { reach: :nothing, trace: reason.run.trace }

@@ -1,7 +1,7 @@
 // Finds the values that a test leaves behind, and the steps that lead to them.
 
 import ./dependencies { Dependencies, are_inputs_of, are_last_writers }
-import ./meaning { depends_on, is_behind, is_first_leftover, leaves_value, stands_for }
+import ./meaning { depends_on, is_behind, is_first_leftover, leaves_value, derives_from }
 import ./patterns { Patterns }
 import ./trace { Step }
 
@@ -22,8 +22,8 @@ pub spec fn are_leftovers_of(
   }
 }
 
-pub spec fn is_stood_for(leftovers: [Leftover], steps: [Step], at: Int) -> Bool {
-  any each in leftovers { stands_for(steps, each.step, at) }
+pub spec fn feeds_one_of(leftovers: [Leftover], steps: [Step], at: Int) -> Bool {
+  any each in leftovers { derives_from(steps, each.step, at) }
 }
 
 // Whether all that a wanted step depends on is wanted too, for the steps from `from` on.
@@ -51,7 +51,7 @@ pub fn find(
   claim are_leftovers_of(result, trace, steps, hidden.texts) and is_closed(is_wanted, steps, 0)
   claim every each in result { is_wanted[each.step] }
   claim every at in 0..steps.size {
-    if leaves_value(steps, at, hidden.texts) { is_stood_for(result, steps, at) }
+    if leaves_value(steps, at, hidden.texts) { feeds_one_of(result, steps, at) }
   }
 
   var leftovers = List<Leftover>()
@@ -61,7 +61,7 @@ pub fn find(
     invariant every each in leftovers { each.step >= at and is_wanted[each.step] }
 
     invariant every step, wanted in is_wanted {
-      if wanted { is_stood_for(leftovers, steps, step) }
+      if wanted { feeds_one_of(leftovers, steps, step) }
     }
 
     // No value that could be suggested has been passed over.
@@ -75,8 +75,8 @@ pub fn find(
       is_wanted[at] = true
     }
 
-    prove is_stood_for(leftovers, steps, at)
-    prove every source in found.inputs[at].sources { is_stood_for(leftovers, steps, source) }
+    prove feeds_one_of(leftovers, steps, at)
+    prove every source in found.inputs[at].sources { feeds_one_of(leftovers, steps, source) }
     want(edit is_wanted, found.inputs[at].sources)
   }
 
@@ -108,16 +108,16 @@ fn want(edit is_wanted: List<Bool>, sources: [Size]) {
   for source in sources { is_wanted[source] = true }
 }
 
-pub proof fn stand_in_has_statement(steps: [Step], later: Int, at: Int, statement: Text) {
-  require stands_for(steps, later, at) and is_behind(steps, statement, at)
+pub proof fn statement_stays_behind(steps: [Step], later: Int, at: Int, statement: Text) {
+  require derives_from(steps, later, at) and is_behind(steps, statement, at)
   claim is_behind(steps, statement, later)
   decreases later - at
 
   prove every next in at + 1..later + 1 {
-    if depends_on(steps, next, at) and stands_for(steps, later, next) {
+    if depends_on(steps, next, at) and derives_from(steps, later, next) {
       is_behind(steps, statement, later)
     }
   } by {
-    stand_in_has_statement(steps, later, next, statement)
+    statement_stays_behind(steps, later, next, statement)
   }
 }

@@ -256,12 +256,12 @@ pub spec fn is_behind(steps: [Step], statement: Text, at: Int) -> Bool {
 }
 
 // Whether one step is another, or depends on it through any number of others.
-pub spec fn stands_for(steps: [Step], later: Int, at: Int) -> Bool {
+pub spec fn derives_from(steps: [Step], later: Int, at: Int) -> Bool {
   claim if result { at <= later }
   decreases later - at
 
   at == later or any next in at + 1..later + 1 {
-    depends_on(steps, next, at) and stands_for(steps, later, next)
+    depends_on(steps, next, at) and derives_from(steps, later, next)
   }
 }
 
@@ -343,7 +343,7 @@ pub spec fn are_exhaustive(
 // Whether a step wrote or influenced a leftover value that isn't hidden.
 pub spec fn reaches_value(steps: [Step], at: Int, hidden: [Text]) -> Bool {
   any writer in 0..steps.size {
-    stands_for(steps, writer, at) and leaves_value(steps, writer, hidden)
+    derives_from(steps, writer, at) and leaves_value(steps, writer, hidden)
   }
 }
 
@@ -355,10 +355,10 @@ pub spec fn is_last_reached(
   location: Text,
   hidden: [Text],
 ) -> Bool {
-  stands_for(steps, writer, at)
+  derives_from(steps, writer, at)
     and is_first_leftover(steps, location, writer, hidden)
     and every later in writer + 1..steps.size {
-      not (stands_for(steps, later, at) and leaves_value(steps, later, hidden))
+      not (derives_from(steps, later, at) and leaves_value(steps, later, hidden))
     }
 }
 

@@ -3,7 +3,7 @@
 import ./dependencies { Dependencies, are_inputs_of, are_last_writers }
 import ./leftovers { find_visible }
 import ./meaning {
-  depends_on, is_first_leftover, is_last_reached, leaves_value, reaches_value, stands_for,
+  depends_on, is_first_leftover, is_last_reached, leaves_value, reaches_value, derives_from,
 }
 import ./patterns { Patterns }
 import ./trace { Step }
@@ -32,7 +32,7 @@ pub fn find(steps: [Step], found: Dependencies, hidden: Patterns) -> List<Outlet
 
   var outlets: List<Outlet?> = List.filled(steps.size, none)
   for at in reverse 0..steps.size {
-    invariant are_reached(outlets, steps, hidden.texts)
+    invariant are_real(outlets, steps, hidden.texts)
       and are_passed_back(outlets, steps, at, hidden.texts)
 
     if outlets[at] is none
@@ -46,7 +46,7 @@ pub fn find(steps: [Step], found: Dependencies, hidden: Patterns) -> List<Outlet
 
   prove every at, outlet in outlets { is_outlet_of(outlet, steps, at, hidden.texts) } by {
     prove every writer in 0..steps.size {
-      if stands_for(steps, writer, at) and leaves_value(steps, writer, hidden.texts) {
+      if derives_from(steps, writer, at) and leaves_value(steps, writer, hidden.texts) {
         is_as_late(outlet, writer)
       }
     } by {
@@ -78,11 +78,11 @@ spec fn is_as_late(outlet: Outlet?, step: Int) -> Bool {
 }
 
 // Whether each step that has an outlet really reaches it.
-spec fn are_reached(outlets: [Outlet?], steps: [Step], hidden: [Text]) -> Bool {
+spec fn are_real(outlets: [Outlet?], steps: [Step], hidden: [Text]) -> Bool {
   outlets.size == steps.size and every at, each in outlets {
     if each is some(outlet) {
       outlet.is_in(steps)
-        and stands_for(steps, outlet.step, at)
+        and derives_from(steps, outlet.step, at)
         and is_first_leftover(
           steps,
           steps[outlet.step].writes[outlet.position],
@@ -108,15 +108,15 @@ spec fn are_passed_back(outlets: [Outlet?], steps: [Step], from: Int, hidden: [T
 }
 
 proof fn outlet_is_latest(outlets: [Outlet?], steps: [Step], at: Int, writer: Int, hidden: [Text]) {
-  require are_reached(outlets, steps, hidden) and are_passed_back(outlets, steps, 0, hidden)
+  require are_real(outlets, steps, hidden) and are_passed_back(outlets, steps, 0, hidden)
   require 0 <= at < steps.size
-    and stands_for(steps, writer, at)
+    and derives_from(steps, writer, at)
     and leaves_value(steps, writer, hidden)
   claim is_as_late(outlets[at], writer)
   decreases writer - at
 
   prove every next in at + 1..writer + 1 {
-    if depends_on(steps, next, at) and stands_for(steps, writer, next) {
+    if depends_on(steps, next, at) and derives_from(steps, writer, next) {
       is_as_late(outlets[at], writer)
     }
   } by {

@@ -1,4 +1,4 @@
-// Finds the statements that a quarantined test guards, or could, so that none is taken for dead.
+// Finds the statements that matter in a quarantined test, so that none is taken for dead.
 
 import ./dependencies
 import ./influence
@@ -12,9 +12,13 @@ import ./trace { Step, Trace }
 
 // Whether this has each statement that matters in a quarantined test, among the first `count`
 // traces, with the earliest such test.
-pub spec fn are_reached(reached: Map<Text, Size>, traces: [Trace], count: Int) -> Bool {
+pub spec fn are_first_quarantines(
+  quarantines: Map<Text, Size>,
+  traces: [Trace],
+  count: Int,
+) -> Bool {
   every statement: Text {
-    if reached.get(statement) is some(index) {
+    if quarantines.get(statement) is some(index) {
       is_first_quarantine(traces, statement, index)
     } else {
       every index, trace in traces {
@@ -26,26 +30,26 @@ pub spec fn are_reached(reached: Map<Text, Size>, traces: [Trace], count: Int) -
 
 // Gives each statement the earliest quarantined test in which it's an assertion, or has a bearing
 // on an assertion or on any leftover value.
-pub fn find_reached(traces: [Trace]) -> Map<Text, Size> {
+pub fn find_first_quarantines(traces: [Trace]) -> Map<Text, Size> {
   proved require every trace in traces { branches_point_back(trace.steps) }
-  claim are_reached(result, traces, traces.size)
+  claim are_first_quarantines(result, traces, traces.size)
 
-  var reached = Map<Text, Size>()
+  var quarantines = Map<Text, Size>()
   for index, trace in traces {
-    if trace.is_quarantined { add_reached(edit reached, trace.steps, index) }
+    if trace.is_quarantined { add_what_matters(edit quarantines, trace.steps, index) }
   }
 
-  reached
+  quarantines
 }
 
-fn add_reached(edit reached: Map<Text, Size>, steps: [Step], index: Size) {
+fn add_what_matters(edit quarantines: Map<Text, Size>, steps: [Step], index: Size) {
   proved require branches_point_back(steps)
   claim every statement: Text {
-    reached.get(statement)
-      == if not (old reached).has(statement) and matters_in(steps, statement) {
+    quarantines.get(statement)
+      == if not (old quarantines).has(statement) and matters_in(steps, statement) {
         some(index)
       } else {
-        (old reached).get(statement)
+        (old quarantines).get(statement)
       }
   }
 
@@ -54,17 +58,17 @@ fn add_reached(edit reached: Map<Text, Size>, steps: [Step], index: Size) {
   values = outlets.find(steps, found, hidden: Patterns([]))
   for at, step in steps {
     invariant every statement: Text {
-      reached.get(statement)
-        == if not (old reached).has(statement) and any done in 0..at {
+      quarantines.get(statement)
+        == if not (old quarantines).has(statement) and any done in 0..at {
           is_run_of(steps[done], statement) and reaches_anything(steps, done)
         } {
           some(index)
         } else {
-          (old reached).get(statement)
+          (old quarantines).get(statement)
         }
     }
 
     if step.is_test_code or (routes[at] is none and values[at] is none) { continue }
-    if not reached.has(step.statement) { reached[step.statement] = index }
+    if not quarantines.has(step.statement) { quarantines[step.statement] = index }
   }
 }

@@ -3,10 +3,10 @@
 part proofs/suggestions
 
 import ./dependencies
-import ./leftovers { Leftover, stand_in_has_statement }
+import ./leftovers { Leftover, statement_stays_behind }
 import ./meaning {
   are_best_in_turn, are_exhaustive, branches_point_back, has_no_repeats, is_behind, is_best,
-  is_first_leftover, is_promised, is_step_of, offers_value, outranks, stands_for, would_cover,
+  is_first_leftover, is_promised, is_step_of, offers_value, outranks, derives_from, would_cover,
 }
 import ./patterns { Patterns }
 import ./proofs/counting { count_is_at_most }
@@ -140,14 +140,14 @@ fn suggest(
   edit tally: Tally,
   earlier: ProofOnly<List<Suggestion>>,
 ) -> Suggestion {
-  proved require tally.counts(value.trace, value.step)
+  proved require tally.has_count(value.trace, value.step)
   proved require tally.is_of(traces) and tally.follows(tally.unchecked.keys(), earlier)
   claim is_suggestion_of(result, value, traces, tally.unchecked.keys(), earlier)
   claim tally.is_of(traces) and tally.is_same_suite(old tally)
   claim tally.follows(tally.unchecked.keys(), earlier + [result])
 
-  covers = tally.covers(traces, value.trace, value.step)
-  tally.cover(traces, covers)
+  covers = tally.find_uncovered_behind(traces, value.trace, value.step)
+  tally.mark_covered(traces, covers)
   statement = traces[value.trace].steps[value.step].statement
   Suggestion {
     location: value.location,

@@ -47,8 +47,8 @@ spec fn are_tests_of(tests: Map<Text, List<Size>>, gains: [Gains]) -> Bool {
   }
 }
 
-// Whether this step has a count.
-pub spec fn Tally.counts(self, index: Int, at: Int) -> Bool {
+// Only the wanted steps are counted.
+pub spec fn Tally.has_count(self, index: Int, at: Int) -> Bool {
   0 <= index < @gains.size
     and 0 <= at < @gains[index].graph.is_wanted.size
     and @gains[index].graph.is_wanted[at]
@@ -112,8 +112,13 @@ pub fn Tally.gain(self, index: Size, at: Size) -> Int {
 }
 
 // Returns the statements that asserting this step's value would cover, in order.
-pub fn Tally.covers(edit self, traces: [Trace], index: Size, at: Size) -> List<Text> {
-  proved require @is_of(traces) and @counts(index, at)
+pub fn Tally.find_uncovered_behind(
+  edit self,
+  traces: [Trace],
+  index: Size,
+  at: Size,
+) -> List<Text> {
+  proved require @is_of(traces) and @has_count(index, at)
   claim result == @unchecked.keys().filter(
     statement => is_behind(traces[index].steps, statement, at) and not @covered.has(statement)
   )
@@ -131,7 +136,7 @@ pub fn Tally.covers(edit self, traces: [Trace], index: Size, at: Size) -> List<T
 }
 
 // Marks these statements as covered, and takes them out of every count.
-pub fn Tally.cover(edit self, traces: [Trace], statements: [Text]) {
+pub fn Tally.mark_covered(edit self, traces: [Trace], statements: [Text]) {
   proved require @is_of(traces)
   proved require every statement in statements {
     @unchecked.has(statement) and not @covered.has(statement)

@@ -13,9 +13,9 @@ test "what one test covers is taken out of the counts of all that ran it" {
   }
 
   expect [tally.gain(0, 2), tally.gain(1, 3), tally.gain(2, 0)] == [3, 3, 1]
-  expect tally.covers(traces, 1, 3) == ["a", "c", "d"]
+  expect tally.find_uncovered_behind(traces, 1, 3) == ["a", "c", "d"]
 
-  tally.cover(traces, ["a", "c", "d"])
+  tally.mark_covered(traces, ["a", "c", "d"])
   expect [tally.gain(0, 2), tally.gain(1, 3), tally.gain(2, 0)] == [1, 0, 1]
-  expect tally.covers(traces, 0, 2) == ["b"]
+  expect tally.find_uncovered_behind(traces, 0, 2) == ["b"]
 }

@@ -3,13 +3,13 @@
 part of proved
 
 proof fn influence_carries_on(steps: [Step], later: Int, earlier: Int, at: Int) {
-  require stands_for(steps, earlier, at) and depends_on(steps, later, earlier)
-  claim stands_for(steps, later, at)
+  require derives_from(steps, earlier, at) and depends_on(steps, later, earlier)
+  claim derives_from(steps, later, at)
   decreases earlier - at
 
   prove every next in at + 1..earlier + 1 {
-    if depends_on(steps, next, at) and stands_for(steps, earlier, next) {
-      stands_for(steps, later, at)
+    if depends_on(steps, next, at) and derives_from(steps, earlier, next) {
+      derives_from(steps, later, at)
     }
   } by {
     influence_carries_on(steps, later, earlier, next)
@@ -17,7 +17,9 @@ proof fn influence_carries_on(steps: [Step], later: Int, earlier: Int, at: Int) 
 }
 
 spec fn has_run_behind(steps: [Step], statement: Text, later: Int) -> Bool {
-  any at, step in steps { is_run_of(step, statement) and stands_for(steps, later, at) }
+  any at, step in steps {
+    is_run_of(step, statement) and derives_from(steps, later, at)
+  }
 }
 
 proof fn what_is_behind_has_a_run(steps: [Step], statement: Text, later: Int) {
@@ -32,7 +34,7 @@ proof fn what_is_behind_has_a_run(steps: [Step], statement: Text, later: Int) {
   } by {
     what_is_behind_has_a_run(steps, statement, earlier)
     prove every at in 0..steps.size {
-      if stands_for(steps, earlier, at) { stands_for(steps, later, at) }
+      if derives_from(steps, earlier, at) { derives_from(steps, later, at) }
     } by {
       influence_carries_on(steps, later, earlier, at)
     }
@@ -60,11 +62,11 @@ proof fn assertable_is_behind_a_value(traces: [Trace], statement: Text, hidden: 
     }
 
     prove every at, step in trace.steps {
-      if is_run_of(step, statement) and stands_for(trace.steps, later, at) {
+      if is_run_of(step, statement) and derives_from(trace.steps, later, at) {
         is_behind(trace.steps, statement, later)
       }
     } by {
-      stand_in_has_statement(trace.steps, later, at, statement)
+      statement_stays_behind(trace.steps, later, at, statement)
     }
   }
 }
@@ -102,8 +104,8 @@ proof fn lead_checks_its_statement(
 
   final_assertions_check_what_is_behind(steps, after[run.trace].steps, run.statement)
   prove every writer in 0..steps.size {
-    if stands_for(steps, writer, run.step) { is_behind(steps, run.statement, writer) }
+    if derives_from(steps, writer, run.step) { is_behind(steps, run.statement, writer) }
   } by {
-    stand_in_has_statement(steps, writer, run.step, run.statement)
+    statement_stays_behind(steps, writer, run.step, run.statement)
   }
 }

@@ -21,7 +21,7 @@ test "an assertion that's inserted anywhere loses no checked statement" (seed: u
 }
 
 // This is the one exception, which NOTES.md explains.
-test "an assertion that overwrites a value without reading it hides the earlier write" {
+test "an assertion that overwrites a value without reading it cuts off the earlier write" {
   overwriting = Step { ..assertion(""), writes: ["x"] }
   expect report_on([run("a", writes: "x"), overwriting, assertion("x")]).unchecked == ["a"]
 }

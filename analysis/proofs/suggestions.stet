@@ -10,14 +10,14 @@ spec fn is_value_of(value: Leftover, traces: [Trace], hidden: [Text]) -> Bool {
 }
 
 spec fn are_counted(values: [Leftover], tally: Tally) -> Bool {
-  every value in values { tally.counts(value.trace, value.step) }
+  every value in values { tally.has_count(value.trace, value.step) }
 }
 
 spec fn wins_tie(a: Leftover, b: Leftover) -> Bool {
   a.trace < b.trace or (a.trace == b.trace and a.step > b.step)
 }
 
-// Whether these values stand for all that the first `count` traces offer.
+// Whether each value that the first `count` traces offer is one of these, or fed one.
 spec fn are_values_of(values: [Leftover], traces: [Trace], count: Int, hidden: [Text]) -> Bool {
   (every at, value in values {
     value.trace < count
@@ -28,7 +28,7 @@ spec fn are_values_of(values: [Leftover], traces: [Trace], count: Int, hidden: [
       every at in 0..trace.steps.size {
         if index < count and offers_value(trace, at, hidden) {
           any value in values {
-            value.trace == index and stands_for(trace.steps, value.step, at)
+            value.trace == index and derives_from(trace.steps, value.step, at)
           }
         }
       }
@@ -111,21 +111,21 @@ proof fn recount_is_kept(
   claim are_candidates(candidates, values, traces, unchecked, earlier)
 }
 
-proof fn stand_in_covers_as_much(
+proof fn derived_value_covers_as_much(
   steps: [Step],
   later: Int,
   at: Int,
   unchecked: [Text],
   earlier: [Suggestion],
 ) {
-  require stands_for(steps, later, at)
+  require derives_from(steps, later, at)
   claim would_cover(steps, at, unchecked, earlier).size
     <= would_cover(steps, later, unchecked, earlier).size
 
   prove every statement in unchecked {
     if is_behind(steps, statement, at) { is_behind(steps, statement, later) }
   } by {
-    stand_in_has_statement(steps, later, at, statement)
+    statement_stays_behind(steps, later, at, statement)
   }
 
   count_is_at_most(
@@ -136,7 +136,7 @@ proof fn stand_in_covers_as_much(
 }
 
 // Any leftover that would cover something has a listed value that would cover as much.
-proof fn value_stands_in(
+proof fn listed_value_covers_as_much(
   values: [Leftover],
   traces: [Trace],
   unchecked: [Text],
@@ -156,12 +156,12 @@ proof fn value_stands_in(
   }
 
   prove every value in values {
-    if value.trace == index and stands_for(traces[index].steps, value.step, at) {
+    if value.trace == index and derives_from(traces[index].steps, value.step, at) {
       gain_of(value, traces, unchecked, earlier) >= count
     }
   } by {
     // Without this lemma, the search is slow.
-    stand_in_covers_as_much(traces[index].steps, value.step, at, unchecked, earlier)
+    derived_value_covers_as_much(traces[index].steps, value.step, at, unchecked, earlier)
   }
 }
 
@@ -183,7 +183,8 @@ proof fn best_candidate_is_best(
   require suggestion.covers.size == best.gain
   claim is_best(suggestion, traces, unchecked, earlier, hidden)
 
-  // It beats the listed values, since none is undercounted, and each other leftover has a stand-in.
+  // It beats the listed values, since none is undercounted, and each other leftover fed one of
+  // them.
   prove every value in values {
     outranks(suggestion, value.trace, value.step, gain_of(value, traces, unchecked, earlier))
   }
@@ -195,7 +196,7 @@ proof fn best_candidate_is_best(
       }
     }
   } by {
-    value_stands_in(values, traces, unchecked, earlier, index, at, hidden)
+    listed_value_covers_as_much(values, traces, unchecked, earlier, index, at, hidden)
   }
 }
 
@@ -217,6 +218,6 @@ proof fn no_gain_is_exhaustive(
       }
     }
   } by {
-    value_stands_in(values, traces, unchecked, suggestions, index, at, hidden)
+    listed_value_covers_as_much(values, traces, unchecked, suggestions, index, at, hidden)
   }
 }

@@ -105,7 +105,7 @@ pub proof fn count_is_gain(
   index: Int,
   at: Int,
 ) {
-  require tally.is_of(traces) and tally.follows(unchecked, earlier) and tally.counts(index, at)
+  require tally.is_of(traces) and tally.follows(unchecked, earlier) and tally.has_count(index, at)
   claim at < tally.gains[index].counts.size
   claim tally.gains[index].counts[at]
     == would_cover(traces[index].steps, at, unchecked, earlier).size
