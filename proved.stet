@@ -11,7 +11,7 @@ import ./analysis/meaning {
   are_best_in_turn, are_exhaustive, branches_point_back, checks, depends_on, fits, fits_any,
   has_bearing, is_assertable, is_behind, is_best, is_checked, is_earlier, is_executed,
   is_first_lead, is_latest_write, is_leftover, is_promised, is_run_of, is_step_of, leaves_value,
-  offers_value, derives_from, would_cover,
+  nothing_hidden, offers_value, derives_from, would_cover,
 }
 import ./analysis/proofs/counting { count_is_at_most }
 import ./unchecked { Report, Run, Settings, Step, Suggestion, Trace, analyze }
@@ -344,7 +344,7 @@ pub proof fn reasons_keep_their_promises(
         after,
         reason.run,
         location,
-        if reason.kind is :hidden(_) { [] } else { settings.hidden },
+        if reason.kind is :hidden(_) { nothing_hidden } else { settings.hidden },
       )
     }
   }

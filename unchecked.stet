@@ -13,8 +13,9 @@ import ./analysis/dependencies
 import ./analysis/influence
 import ./analysis/meaning {
   are_best_in_turn, are_exhaustive, branches_point_back, fits_a_write, fits_any, fits_one_of,
-  has_no_repeats, is_as_good, is_assertable, is_chain, is_checked, is_executed, is_first_bad_branch,
-  is_first_quarantine, is_in_given_order, is_in_running_order, matters_in, matters_in_quarantine,
+  has_no_repeats, is_as_good, is_chain, is_checked, is_executed, is_first_bad_branch,
+  is_first_quarantine, is_in_given_order, is_in_running_order, is_lost, matters_in,
+  matters_in_quarantine, nothing_hidden,
 }
 import ./analysis/patterns { Patterns }
 import ./analysis/quarantine { are_first_quarantines }
@@ -61,7 +62,7 @@ pub type Report {
   claim every statement: Text { @checked.has(statement) == @coverage.checked.has(statement) }
   claim has_no_repeats(@unchecked)
   claim are_constant_assertions(@constant_assertions, @traces, @traces.size)
-  claim are_leads(@leads, @traces, @traces.size, 0, [])
+  claim are_leads(@leads, @traces, @traces.size, 0, nothing_hidden)
   claim are_leads(@visible_leads else @leads, @traces, @traces.size, 0, @settings.hidden)
   claim every statement: Text {
     @unchecked.has(statement)
@@ -191,14 +192,14 @@ fn examine(traces: [Trace]) -> Findings {
   proved require every trace in traces { branches_point_back(trace.steps) }
   claim result.coverage.is_of(traces, traces.size)
   claim are_constant_assertions(result.constant_assertions, traces, traces.size)
-  claim are_leads(result.leads, traces, traces.size, 0, [])
+  claim are_leads(result.leads, traces, traces.size, 0, nothing_hidden)
 
   var coverage = Coverage {}, constant_assertions = List<Run>(), leads = Map<Text, Lead>()
   for index, trace in traces {
     // Each finding is right for the traces so far.
     invariant coverage.is_of(traces, index)
     invariant are_constant_assertions(constant_assertions, traces, index)
-    invariant are_leads(leads, traces, index, 0, [])
+    invariant are_leads(leads, traces, index, 0, nothing_hidden)
 
     found = dependencies.find(trace.steps)
     coverage.add(traces, index, influence.find_routes(trace.steps, found.inputs))
@@ -356,13 +357,13 @@ fn Report.remark(self, statement: Text, quarantines: Map<Text, Size>) -> Remark?
     == every trace in @traces { not matters_in(trace.steps, statement) }
 
   claim (result is some(remark) and remark.reach is :quarantined)
-    == (not is_assertable(@traces, statement, [])
+    == (is_lost(@traces, statement)
       and any trace in @traces { matters_in_quarantine(trace, statement) })
   claim if result is some(remark) and remark.reach is :quarantined {
     is_first_quarantine(@traces, statement, remark.trace)
   }
 
-  proof reasons.outlet_is_assertable(@visible_lead(statement), statement, @traces, @settings.hidden)
+  proof reasons.outlet_is_not_lost(@visible_lead(statement), statement, @traces, @settings.hidden)
 
   // An assertable statement's line doesn't show its location, so a long one isn't copied for each.
   if @visible_lead(statement).outlet is not none { return none }

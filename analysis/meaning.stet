@@ -222,6 +222,9 @@ pub spec fn is_leftover(steps: [Step], location: Text, at: Int) -> Bool {
   is_latest_write(steps, location, at, steps.size)
 }
 
+// As the `hidden` patterns of a term below, this makes it count every leftover value.
+pub const nothing_hidden: [Text] = []
+
 pub spec fn is_visible_leftover(steps: [Step], location: Text, at: Int, hidden: [Text]) -> Bool {
   is_leftover(steps, location, at) and not fits_any(hidden, location)
 }
@@ -381,8 +384,14 @@ pub spec fn reached_before(
   }
 }
 
+// Whether asserting some value that isn't hidden would check a statement.
 pub spec fn is_assertable(traces: [Trace], statement: Text, hidden: [Text]) -> Bool {
   reached_before(traces, statement, traces.size, 0, hidden)
+}
+
+// Whether no leftover value would check a statement, not even a hidden one.
+pub spec fn is_lost(traces: [Trace], statement: Text) -> Bool {
+  not reached_before(traces, statement, traces.size, 0, nothing_hidden)
 }
 
 // Whether this is its statement's first run to reach such a value, and the last that it reaches.
@@ -395,7 +404,7 @@ pub spec fn is_first_lead(run: Run, location: Text, traces: [Trace], hidden: [Te
 
 // Whether a step is an assertion, or had a bearing on one or on a leftover value, hidden or not.
 pub spec fn reaches_anything(steps: [Step], at: Int) -> Bool {
-  has_bearing(steps, at) or reaches_value(steps, at, [])
+  has_bearing(steps, at) or reaches_value(steps, at, nothing_hidden)
 }
 
 // Whether a run of this statement did so, even if the test is quarantined.

@@ -2,8 +2,8 @@
 
 import ./dependencies { Dependencies, are_inputs_of, are_last_writers }
 import ./meaning {
-  branches_point_back, fits_any, is_assertable, is_executed, is_first_lead, is_run_of, is_step_of,
-  leaves_value, ran_before, reached_before, reaches_value,
+  branches_point_back, fits_any, is_assertable, is_executed, is_first_lead, is_lost, is_run_of,
+  is_step_of, leaves_value, nothing_hidden, ran_before, reached_before, reaches_value,
 }
 import ./outlets { Outlet, is_outlet_of }
 import ./patterns { Patterns }
@@ -23,9 +23,8 @@ pub spec fn is_reason_of(reason: Reason, traces: [Trace], statement: Text, hidde
     :assertable(location) => is_first_lead(run, location, traces, hidden)
     :hidden(location) => not is_assertable(traces, statement, hidden)
       and fits_any(hidden, location)
-      and is_first_lead(run, location, traces, [])
-    :lost => not is_assertable(traces, statement, [])
-      and not ran_before(traces, statement, run.trace, run.step)
+      and is_first_lead(run, location, traces, nothing_hidden)
+    :lost => is_lost(traces, statement) and not ran_before(traces, statement, run.trace, run.step)
   }
 }
 
@@ -126,7 +125,7 @@ pub fn explain(
   hidden: ProofOnly<List<Text>>,
 ) -> Reason {
   proved require visible.is_for(statement, traces, traces.size, 0, hidden)
-  proved require overall.is_for(statement, traces, traces.size, 0, [])
+  proved require overall.is_for(statement, traces, traces.size, 0, nothing_hidden)
   claim is_reason_of(result, traces, statement, hidden)
 
   if visible.location(traces) is some(location) {
@@ -153,7 +152,7 @@ fn Lead.location(self, traces: [Trace]) -> Text? {
 fn Lead.run(self, statement: Text) -> Run { Run { trace: @trace, step: @step, statement } }
 
 // A value that a statement reaches is still reached when nothing is hidden.
-pub proof fn outlet_is_assertable(lead: Lead, statement: Text, traces: [Trace], hidden: [Text]) {
+pub proof fn outlet_is_not_lost(lead: Lead, statement: Text, traces: [Trace], hidden: [Text]) {
   require lead.is_for(statement, traces, traces.size, 0, hidden)
-  claim lead.outlet is none or is_assertable(traces, statement, [])
+  claim lead.outlet is none or not is_lost(traces, statement)
 }
