@@ -19,7 +19,7 @@ import ./analysis/meaning {
 }
 import ./analysis/patterns { Patterns }
 import ./analysis/quarantine { are_first_quarantines }
-import ./analysis/reasons { Lead, are_leads, is_reason_of }
+import ./analysis/reasons { Lead, are_leads, are_leads_so_far, is_reason_of }
 import ./analysis/settings as configuring
 import ./analysis/suggestions as choosing
 import ./analysis/trace as recording
@@ -52,18 +52,14 @@ pub type Report {
   pub readonly unused_excused: List<Text>,
   coverage: Coverage,
   excused_set: Set<Text>,
-
-  // The statements' leads to any leftover value, and to those that aren't hidden, if any may be.
   leads: Map<Text, Lead>,
-  visible_leads: Map<Text, Lead>?,
 }
   claim every trace in @traces { branches_point_back(trace.steps) }
   claim @coverage.is_of(@traces, @traces.size)
   claim every statement: Text { @checked.has(statement) == @coverage.checked.has(statement) }
   claim has_no_repeats(@unchecked)
   claim are_constant_assertions(@constant_assertions, @traces, @traces.size)
-  claim are_leads(@leads, @traces, @traces.size, 0, nothing_hidden)
-  claim are_leads(@visible_leads else @leads, @traces, @traces.size, 0, @settings.hidden)
+  claim are_leads(@leads, @traces, @settings.hidden)
   claim every statement: Text {
     @unchecked.has(statement)
       == (@leads.has(statement)
@@ -133,7 +129,7 @@ pub fn analyze(take traces: List<Trace>, take settings: Settings = Settings {}) 
   }
 
   recording.check_branches(traces)
-  Findings { coverage, constant_assertions, leads } = examine(traces)
+  Findings { coverage, constant_assertions, unhidden_leads } = examine(traces)
   executed = coverage.executed.keys()
   checked = select(executed, proof_only(traces), statement => coverage.checked.has(statement))
   excuses = Patterns(settings.excused)
@@ -148,11 +144,8 @@ pub fn analyze(take traces: List<Trace>, take settings: Settings = Settings {}) 
 
   unused_hidden = patterns.unused_by_writes(settings.hidden, traces)
   unused_excused = patterns.unused_by_names(settings.excused, excused)
-  visible_leads = if settings.hidden.is_empty() {
-    none
-  } else {
-    some(reasons.find_leads(traces, Patterns(settings.hidden)))
-  }
+  var leads = unhidden_leads
+  reasons.apply_hidden(edit leads, traces, Patterns(settings.hidden))
 
   Report {
     traces,
@@ -166,7 +159,6 @@ pub fn analyze(take traces: List<Trace>, take settings: Settings = Settings {}) 
     coverage,
     excused_set,
     leads,
-    visible_leads,
   }
 }
 
@@ -185,21 +177,27 @@ fn select(
   statements.filter(keep)
 }
 
-// The part of an analysis that never sees the settings.
-data Findings { coverage: Coverage, constant_assertions: List<Run>, leads: Map<Text, Lead> }
+// The part of an analysis that never sees the settings, which is why they can't change what's
+// checked, a chain or a constant assertion. The leads start here too, as if nothing were hidden, so
+// that an analysis with no hidden patterns finds each trace's dependencies only once.
+data Findings {
+  coverage: Coverage,
+  constant_assertions: List<Run>,
+  unhidden_leads: Map<Text, Lead>,
+}
 
 fn examine(traces: [Trace]) -> Findings {
   proved require every trace in traces { branches_point_back(trace.steps) }
   claim result.coverage.is_of(traces, traces.size)
   claim are_constant_assertions(result.constant_assertions, traces, traces.size)
-  claim are_leads(result.leads, traces, traces.size, 0, nothing_hidden)
+  claim are_leads(result.unhidden_leads, traces, nothing_hidden)
 
   var coverage = Coverage {}, constant_assertions = List<Run>(), leads = Map<Text, Lead>()
   for index, trace in traces {
     // Each finding is right for the traces so far.
     invariant coverage.is_of(traces, index)
     invariant are_constant_assertions(constant_assertions, traces, index)
-    invariant are_leads(leads, traces, index, 0, nothing_hidden)
+    invariant are_leads_so_far(leads, traces, index, 0, nothing_hidden)
 
     found = dependencies.find(trace.steps)
     coverage.add(traces, index, influence.find_routes(trace.steps, found.inputs))
@@ -207,7 +205,7 @@ fn examine(traces: [Trace]) -> Findings {
     reasons.add_leads(edit leads, traces, index, found, hidden: Patterns([]))
   }
 
-  Findings { coverage, constant_assertions, leads }
+  Findings { coverage, constant_assertions, unhidden_leads: leads }
 }
 
 // Returns a shortest chain of steps from a run of this statement to an assertion, in which each
@@ -240,20 +238,7 @@ pub fn Report.reason(self, statement: Str) -> Reason? {
   claim if result is some(reason) { is_reason_of(reason, @traces, statement, @settings.hidden) }
 
   if @coverage.checked.has(statement) or @excused_set.has(statement) { return none }
-  overall = try @leads.get(statement)
-  reasons.explain(
-    @traces,
-    statement,
-    @visible_lead(statement),
-    overall,
-    proof_only(@settings.hidden),
-  )
-}
-
-fn Report.visible_lead(self, statement: Str) -> Lead {
-  proved require @leads.has(statement)
-
-  if @visible_leads is some(leads) { leads[statement] } else { @leads[statement] }
+  reasons.explain(@leads, @traces, statement, proof_only(@settings.hidden))
 }
 
 // Works out which leftover values to assert. The first covers the most unchecked statements, each
@@ -363,17 +348,19 @@ fn Report.remark(self, statement: Text, quarantines: Map<Text, Size>) -> Remark?
     is_first_quarantine(@traces, statement, remark.trace)
   }
 
-  proof reasons.outlet_is_not_lost(@visible_lead(statement), statement, @traces, @settings.hidden)
-
-  // An assertable statement's line doesn't show its location, so a long one isn't copied for each.
-  if @visible_lead(statement).outlet is not none { return none }
-  reason = @reason(statement) else never
-  if reason.kind is :hidden(location) {
-    Remark { reach: :hidden(location), trace: reason.run.trace }
-  } else if quarantines.get(statement) is some(trace) {
-    Remark { reach: :quarantined, trace }
-  } else {
-    Remark { reach: :nothing, trace: reason.run.trace }
+  proof reasons.lead_says_if_lost(@leads, @traces, statement, @settings.hidden)
+  lead = @leads[statement]
+  match lead.kind {
+    :assertable(_) => none
+    :hidden(outlet) => Remark {
+      reach: :hidden(outlet.location(@traces[lead.trace].steps)),
+      trace: lead.trace,
+    }
+    :lost => if quarantines.get(statement) is some(trace) {
+      Remark { reach: :quarantined, trace }
+    } else {
+      Remark { reach: :nothing, trace: lead.trace }
+    }
   }
 }
 

@@ -16,6 +16,12 @@ pub spec fn Outlet.is_in(self, steps: [Step]) -> Bool {
   @step < steps.size and @position < steps[@step].writes.size
 }
 
+pub fn Outlet.location(self, steps: [Step]) -> Str {
+  proved require @is_in(steps)
+
+  steps[@step].writes[@position]
+}
+
 // Whether this is the latest value that a step wrote or influenced, of those that aren't hidden.
 pub spec fn is_outlet_of(outlet: Outlet?, steps: [Step], at: Int, hidden: [Text]) -> Bool {
   found = outlet else return not reaches_value(steps, at, hidden)

@@ -28,36 +28,18 @@ pub spec fn is_reason_of(reason: Reason, traces: [Trace], statement: Text, hidde
   }
 }
 
-// A statement's first run that has an outlet, or else its first run of all.
-pub data Lead { trace: Size, step: Size, outlet: Outlet? }
+// A reason as a report keeps it. It has positions in place of names, since many statements may lead
+// to one location with a long name.
+pub data Lead { kind: LeadKind, trace: Size, step: Size }
+pub type LeadKind = assertable(Outlet) | hidden(Outlet) | lost
 
-// Whether this is a statement's lead, among the runs before this step of this trace.
-pub spec fn Lead.is_for(
-  self,
-  statement: Text,
-  traces: [Trace],
-  trace: Int,
-  step: Int,
-  hidden: [Text],
-) -> Bool {
-  if @trace >= traces.size { return false }
-  steps = traces[@trace].steps
-  @step < steps.size
-    and is_run_of(steps[@step], statement)
-    and (if traces[@trace].is_quarantined {
-      @outlet is none
-    } else {
-      is_outlet_of(@outlet, steps, @step, hidden)
-    })
-    and if @outlet is none {
-      not ran_before(traces, statement, @trace, @step)
-        and not reached_before(traces, statement, trace, step, hidden)
-    } else {
-      not reached_before(traces, statement, @trace, @step, hidden)
-    }
+// Whether each statement that ran has the lead that gives its reason.
+pub spec fn are_leads(leads: Map<Text, Lead>, traces: [Trace], hidden: [Text]) -> Bool {
+  are_leads_so_far(leads, traces, traces.size, 0, hidden) and knows_what_is_lost(leads, traces)
 }
 
-pub spec fn are_leads(
+// Whether the leads are right for a pass that has got as far as this step of this trace.
+pub spec fn are_leads_so_far(
   leads: Map<Text, Lead>,
   traces: [Trace],
   trace: Int,
@@ -65,14 +47,54 @@ pub spec fn are_leads(
   hidden: [Text],
 ) -> Bool {
   every statement: Text {
-    leads.has(statement) == ran_before(traces, statement, trace, step)
-      and if leads.get(statement) is some(lead) {
-        lead.is_for(statement, traces, trace, step, hidden)
-      }
+    if leads.get(statement) is some(lead) {
+      lead.is_for(statement, traces, hidden)
+        and (lead.kind is :assertable(_)
+          or not reached_before(traces, statement, trace, step, hidden))
+    } else {
+      not ran_before(traces, statement, trace, step)
+    }
   }
 }
 
-// Adds the trace at `index`, which has to be the next one.
+// Whether each statement that ran has a lead, and none is wrongly called lost.
+spec fn knows_what_is_lost(leads: Map<Text, Lead>, traces: [Trace]) -> Bool {
+  every statement: Text {
+    if leads.get(statement) is some(lead) {
+      if lead.kind is :lost { is_lost(traces, statement) }
+    } else {
+      not is_executed(traces, statement)
+    }
+  }
+}
+
+// Whether this is the statement's first run of its kind.
+spec fn Lead.is_for(self, statement: Text, traces: [Trace], hidden: [Text]) -> Bool {
+  @trace < traces.size
+    and @step < traces[@trace].steps.size
+    and is_run_of(traces[@trace].steps[@step], statement)
+    and match @kind {
+      :assertable(outlet) => @is_first_to_reach(outlet, statement, traces, hidden)
+      :hidden(outlet) => @is_first_to_reach(outlet, statement, traces, nothing_hidden)
+      :lost => not ran_before(traces, statement, @trace, @step)
+    }
+}
+
+spec fn Lead.is_first_to_reach(
+  self,
+  outlet: Outlet,
+  statement: Text,
+  traces: [Trace],
+  hidden: [Text],
+) -> Bool {
+  @trace < traces.size
+    and not traces[@trace].is_quarantined
+    and is_outlet_of(outlet, traces[@trace].steps, @step, hidden)
+    and not reached_before(traces, statement, @trace, @step, hidden)
+}
+
+// Adds the trace at `index`, which has to be the next one. A statement is lost when it's first
+// seen, and becomes assertable at its first run that reaches a value which isn't hidden.
 pub fn add_leads(
   edit leads: Map<Text, Lead>,
   traces: [Trace],
@@ -80,14 +102,15 @@ pub fn add_leads(
   found: Dependencies,
   hidden: Patterns,
 ) {
-  proved require index < traces.size and are_leads(leads, traces, index, 0, hidden.texts)
+  proved require index < traces.size and are_leads_so_far(leads, traces, index, 0, hidden.texts)
   proved require are_inputs_of(found.inputs, traces[index].steps)
   proved require are_last_writers(found.last_writers, traces[index].steps, traces[index].steps.size)
-  claim are_leads(leads, traces, index + 1, 0, hidden.texts)
+  claim are_leads_so_far(leads, traces, index + 1, 0, hidden.texts)
+  claim if knows_what_is_lost(old leads, traces) { knows_what_is_lost(leads, traces) }
 
   steps = traces[index].steps
 
-  // Asserting a value in a quarantined test would check nothing, so no step there has an outlet.
+  // Asserting a value in a quarantined test would check nothing, so none of its values counts.
   reached: List<Outlet?> = if traces[index].is_quarantined {
     List.filled(steps.size, none)
   } else {
@@ -95,64 +118,66 @@ pub fn add_leads(
   }
 
   for at, step in steps {
-    invariant are_leads(leads, traces, index, at, hidden.texts)
+    invariant are_leads_so_far(leads, traces, index, at, hidden.texts)
+    invariant if knows_what_is_lost(old leads, traces) { knows_what_is_lost(leads, traces) }
 
     if step.is_test_code { continue }
-    lead = Lead { trace: index, step: at, outlet: reached[at] }
-    edit known = leads.get_or_insert(step.statement, lead)
-    if known.outlet is none and lead.outlet is not none { known = lead }
+    edit lead = leads.get_or_insert(step.statement, Lead { kind: :lost, trace: index, step: at })
+    if lead.kind is not :assertable(_) and reached[at] is some(outlet) {
+      lead = Lead { kind: :assertable(outlet), trace: index, step: at }
+    }
   }
 }
 
-pub fn find_leads(traces: [Trace], hidden: Patterns) -> Map<Text, Lead> {
+// Takes the hidden patterns into account, in leads that were found without them. Each assertable
+// statement is called hidden, until a second pass finds that it reaches a value which isn't.
+pub fn apply_hidden(edit leads: Map<Text, Lead>, traces: [Trace], hidden: Patterns) {
   proved require every trace in traces { branches_point_back(trace.steps) }
-  claim are_leads(result, traces, traces.size, 0, hidden.texts)
+  proved require are_leads(leads, traces, nothing_hidden)
+  claim are_leads(leads, traces, hidden.texts)
 
-  var leads = Map<Text, Lead>()
+  if hidden.texts.is_empty() { return }
+  for _, edit lead in leads {
+    if lead.kind is :assertable(outlet) { lead.kind = :hidden(outlet) }
+  }
+
   for index, trace in traces {
+    invariant are_leads_so_far(leads, traces, index, 0, hidden.texts)
+    invariant knows_what_is_lost(leads, traces)
+
     add_leads(edit leads, traces, index, dependencies.find(trace.steps), hidden)
   }
-
-  leads
 }
 
-// `visible` is a statement's lead to the values that aren't hidden, and `overall` to any value.
+// Spells out a statement's lead, or returns none if it never ran.
 pub fn explain(
+  leads: Map<Text, Lead>,
   traces: [Trace],
-  statement: Text,
-  visible: Lead,
-  overall: Lead,
+  statement: Str,
   hidden: ProofOnly<List<Text>>,
-) -> Reason {
-  proved require visible.is_for(statement, traces, traces.size, 0, hidden)
-  proved require overall.is_for(statement, traces, traces.size, 0, nothing_hidden)
-  claim is_reason_of(result, traces, statement, hidden)
+) -> Reason? {
+  proved require are_leads(leads, traces, hidden)
+  claim (result is not none) == leads.has(statement)
+  claim if result is some(reason) { is_reason_of(reason, traces, statement, hidden) }
 
-  if visible.location(traces) is some(location) {
-    return Reason { kind: :assertable(location), run: visible.run(statement) }
+  lead = try leads.get(statement)
+  steps = traces[lead.trace].steps
+  kind: ReasonKind = match lead.kind {
+    :assertable(outlet) => :assertable(outlet.location(steps))
+    :hidden(outlet) => :hidden(outlet.location(steps))
+    :lost => :lost
   }
 
-  kind: ReasonKind = if overall.location(traces) is some(location) {
-    :hidden(location)
-  } else {
-    :lost
-  }
-
-  Reason { kind, run: overall.run(statement) }
+  Reason { kind, run: Run { trace: lead.trace, step: lead.step, statement } }
 }
-
-fn Lead.location(self, traces: [Trace]) -> Text? {
-  proved require @trace < traces.size
-    and if @outlet is some(outlet) { outlet.is_in(traces[@trace].steps) }
-
-  outlet = try @outlet
-  traces[@trace].steps[outlet.step].writes[outlet.position]
-}
-
-fn Lead.run(self, statement: Text) -> Run { Run { trace: @trace, step: @step, statement } }
 
 // A value that a statement reaches is still reached when nothing is hidden.
-pub proof fn outlet_is_not_lost(lead: Lead, statement: Text, traces: [Trace], hidden: [Text]) {
-  require lead.is_for(statement, traces, traces.size, 0, hidden)
-  claim lead.outlet is none or not is_lost(traces, statement)
+pub proof fn lead_says_if_lost(
+  leads: Map<Text, Lead>,
+  traces: [Trace],
+  statement: Text,
+  hidden: [Text],
+) {
+  require are_leads(leads, traces, hidden) and leads.has(statement)
+  claim (leads[statement].kind is :lost) == is_lost(traces, statement)
 }
