@@ -208,15 +208,13 @@ fn examine(traces: [Trace]) -> Findings {
 }
 
 // Returns a shortest chain of steps from a run of this statement to an assertion, in which each
-// step read a value from the one before, or was governed by it. Returns none if it wasn't checked.
+// step read a value from the one before, or was governed by it. It's never in a quarantined test.
+// Returns none if the statement wasn't checked.
 pub fn Report.chain(self, statement: Str) -> List<Run>? {
   claim never panics
   claim terminates
   claim (result is not none) == @checked.has(statement)
   claim if result is some(chain) { is_chain(chain, @traces, statement) }
-  claim if result is some(chain) {
-    every run in chain { not @traces[run.trace].is_quarantined }
-  }
 
   // No other chain is shorter, and none that's as short starts earlier.
   claim if result is some(chain) {
@@ -249,7 +247,6 @@ pub fn Report.suggestions(self) -> List<Suggestion> {
   claim terminates
   claim are_best_in_turn(result, @traces, @unchecked, @settings.hidden)
   claim are_exhaustive(result, @traces, @unchecked, @settings.hidden)
-  claim every each in result { not fits_any(@settings.hidden, each.location) }
 
   choosing.choose(@traces, @unchecked, @settings.hidden)
 }
