@@ -91,8 +91,8 @@ fn Report.remark(self, statement: Text, quarantines: Map<Text, Size>) -> Remark?
   lead = @leads[statement]
   match lead.kind {
     :assertable(_) => none
-    :hidden(outlet) => Remark {
-      reach: :hidden(outlet.location(@traces[lead.trace].steps)),
+    :hidden(leftover) => Remark {
+      reach: :hidden(leftover.location(@traces[lead.trace].steps)),
       trace: lead.trace,
     }
     :lost => if quarantines.get(statement) is some(trace) {

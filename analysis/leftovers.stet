@@ -1,23 +1,56 @@
-// Finds the values that a test leaves behind, and the steps that lead to them.
+// The values that a test leaves behind, and which of them are worth suggesting.
+//
+// `find_worth_suggesting` serves the suggestions, which ask what each value has behind it. The
+// reasons and the summary ask which value each step ends up in, and last_reached.stet serves those.
+// The two passes are apart because this one keeps only a flag for each step, where that keeps a
+// Leftover.
 
 import ./dependencies { Dependencies, are_inputs_of, are_last_writers }
 import ./meaning { depends_on, is_behind, is_first_leftover, leaves_value, derives_from }
 import ./patterns { Patterns }
 import ./trace { Step }
 
-// A value that a location still holds when its test ends. `step` is the one that wrote it.
-pub data Leftover { trace: Size, step: Size, location: Text }
+// A value that a location still holds when its test ends, as the step that wrote it and a position
+// in that step's writes. Many steps may reach it, so it holds no copy of the location's name.
+pub data Leftover { step: Size, position: Size }
+
+pub spec fn Leftover.is_in(self, steps: [Step]) -> Bool {
+  @step < steps.size and @position < steps[@step].writes.size
+}
+
+// Whether this is the first of its step's writes that's left over and isn't hidden.
+pub spec fn Leftover.is_first_visible(self, steps: [Step], hidden: [Text]) -> Bool {
+  @is_in(steps) and is_first_leftover(steps, steps[@step].writes[@position], @step, hidden)
+}
+
+pub fn Leftover.location(self, steps: [Step]) -> Str {
+  proved require @is_in(steps)
+
+  steps[@step].writes[@position]
+}
+
+// Returns the first of a step's writes that's left over and isn't hidden.
+pub fn find_visible(
+  steps: [Step],
+  at: Size,
+  last_writers: Map<Text, Size>,
+  hidden: Patterns,
+) -> Leftover? {
+  proved require at < steps.size and are_last_writers(last_writers, steps, steps.size)
+  claim (result is not none) == leaves_value(steps, at, hidden.texts)
+  claim if result is some(leftover) {
+    leftover.step == at and leftover.is_first_visible(steps, hidden.texts)
+  }
+
+  writes = steps[at].writes
+  position = try writes.find_where(each => last_writers[each] == at and not hidden.matches(each))
+  Leftover { step: at, position }
+}
 
 // Whether these are leftovers of this trace, latest first.
-pub spec fn are_leftovers_of(
-  leftovers: [Leftover],
-  trace: Int,
-  steps: [Step],
-  hidden: [Text],
-) -> Bool {
+pub spec fn are_leftovers_of(leftovers: [Leftover], steps: [Step], hidden: [Text]) -> Bool {
   every at, each in leftovers {
-    each.trace == trace
-      and is_first_leftover(steps, each.location, each.step, hidden)
+    each.is_first_visible(steps, hidden)
       and every before in 0..at { leftovers[before].step > each.step }
   }
 }
@@ -38,8 +71,7 @@ pub spec fn is_closed(is_wanted: [Bool], steps: [Step], from: Int) -> Bool {
 // Returns a trace's leftover values that aren't hidden, latest first, and marks them and all that
 // they depend on as wanted. A value is left out if it fed another of them, since checking that
 // covers at least as much.
-pub fn find(
-  trace: Size,
+pub fn find_worth_suggesting(
   steps: [Step],
   found: Dependencies,
   hidden: Patterns,
@@ -48,7 +80,7 @@ pub fn find(
   proved require are_inputs_of(found.inputs, steps)
   proved require are_last_writers(found.last_writers, steps, steps.size)
   proved require is_wanted.size == steps.size and every wanted in is_wanted { not wanted }
-  claim are_leftovers_of(result, trace, steps, hidden.texts) and is_closed(is_wanted, steps, 0)
+  claim are_leftovers_of(result, steps, hidden.texts) and is_closed(is_wanted, steps, 0)
   claim every each in result { is_wanted[each.step] }
   claim every at in 0..steps.size {
     if leaves_value(steps, at, hidden.texts) { feeds_one_of(result, steps, at) }
@@ -56,8 +88,7 @@ pub fn find(
 
   var leftovers = List<Leftover>()
   for at in reverse 0..steps.size {
-    invariant are_leftovers_of(leftovers, trace, steps, hidden.texts)
-      and is_closed(is_wanted, steps, at)
+    invariant are_leftovers_of(leftovers, steps, hidden.texts) and is_closed(is_wanted, steps, at)
     invariant every each in leftovers { each.step >= at and is_wanted[each.step] }
 
     invariant every step, wanted in is_wanted {
@@ -70,8 +101,8 @@ pub fn find(
     }
 
     if not is_wanted[at] {
-      position = find_visible(steps, at, found.last_writers, hidden) else continue
-      leftovers.push(Leftover { trace, step: at, location: steps[at].writes[position] })
+      leftover = find_visible(steps, at, found.last_writers, hidden) else continue
+      leftovers.push(leftover)
       is_wanted[at] = true
     }
 
@@ -81,23 +112,6 @@ pub fn find(
   }
 
   leftovers
-}
-
-// Returns the position of the first of a step's writes that's left over and isn't hidden.
-pub fn find_visible(
-  steps: [Step],
-  at: Size,
-  last_writers: Map<Text, Size>,
-  hidden: Patterns,
-) -> Size? {
-  proved require at < steps.size and are_last_writers(last_writers, steps, steps.size)
-  claim (result is not none) == leaves_value(steps, at, hidden.texts)
-  claim if result is some(position) {
-    position < steps[at].writes.size
-      and is_first_leftover(steps, steps[at].writes[position], at, hidden.texts)
-  }
-
-  steps[at].writes.find_where(each => last_writers[each] == at and not hidden.matches(each))
 }
 
 fn want(edit is_wanted: List<Bool>, sources: [Size]) {

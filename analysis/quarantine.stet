@@ -2,11 +2,11 @@
 
 import ./dependencies
 import ./influence
+import ./last_reached
 import ./meaning {
   branches_point_back, is_first_quarantine, is_run_of, matters_in, matters_in_quarantine,
   reaches_anything,
 }
-import ./outlets
 import ./patterns { Patterns }
 import ./trace { Step, Trace }
 
@@ -55,7 +55,7 @@ fn add_what_matters(edit quarantines: Map<Text, Size>, steps: [Step], index: Siz
 
   found = dependencies.find(steps)
   routes = influence.find_routes(steps, found.inputs)
-  values = outlets.find(steps, found, hidden: Patterns([]))
+  values = last_reached.find(steps, found, hidden: Patterns([]))
   for at, step in steps {
     invariant every statement: Text {
       quarantines.get(statement)

@@ -1,11 +1,12 @@
 // Says why a statement is unchecked, and which test to go to.
 
 import ./dependencies { Dependencies, are_inputs_of, are_last_writers }
+import ./last_reached { is_last_leftover_of }
+import ./leftovers { Leftover }
 import ./meaning {
   branches_point_back, fits_any, is_assertable, is_executed, is_first_lead, is_lost, is_run_of,
   is_step_of, leaves_value, nothing_hidden, ran_before, reached_before, reaches_value,
 }
-import ./outlets { Outlet, is_outlet_of }
 import ./patterns { Patterns }
 import ./trace { Run, Trace }
 
@@ -31,7 +32,7 @@ pub spec fn is_reason_of(reason: Reason, traces: [Trace], statement: Text, hidde
 // A reason as a report keeps it. It has positions in place of names, since many statements may lead
 // to one location with a long name.
 pub data Lead { kind: LeadKind, trace: Size, step: Size }
-pub type LeadKind = assertable(Outlet) | hidden(Outlet) | lost
+pub type LeadKind = assertable(Leftover) | hidden(Leftover) | lost
 
 // Whether each statement that ran has the lead that gives its reason.
 pub spec fn are_leads(leads: Map<Text, Lead>, traces: [Trace], hidden: [Text]) -> Bool {
@@ -74,22 +75,22 @@ spec fn Lead.is_for(self, statement: Text, traces: [Trace], hidden: [Text]) -> B
     and @step < traces[@trace].steps.size
     and is_run_of(traces[@trace].steps[@step], statement)
     and match @kind {
-      :assertable(outlet) => @is_first_to_reach(outlet, statement, traces, hidden)
-      :hidden(outlet) => @is_first_to_reach(outlet, statement, traces, nothing_hidden)
+      :assertable(leftover) => @is_first_to_reach(leftover, statement, traces, hidden)
+      :hidden(leftover) => @is_first_to_reach(leftover, statement, traces, nothing_hidden)
       :lost => not ran_before(traces, statement, @trace, @step)
     }
 }
 
 spec fn Lead.is_first_to_reach(
   self,
-  outlet: Outlet,
+  leftover: Leftover,
   statement: Text,
   traces: [Trace],
   hidden: [Text],
 ) -> Bool {
   @trace < traces.size
     and not traces[@trace].is_quarantined
-    and is_outlet_of(outlet, traces[@trace].steps, @step, hidden)
+    and is_last_leftover_of(leftover, traces[@trace].steps, @step, hidden)
     and not reached_before(traces, statement, @trace, @step, hidden)
 }
 
@@ -111,10 +112,10 @@ pub fn add_leads(
   steps = traces[index].steps
 
   // Asserting a value in a quarantined test would check nothing, so none of its values counts.
-  reached: List<Outlet?> = if traces[index].is_quarantined {
+  reached: List<Leftover?> = if traces[index].is_quarantined {
     List.filled(steps.size, none)
   } else {
-    outlets.find(steps, found, hidden)
+    last_reached.find(steps, found, hidden)
   }
 
   for at, step in steps {
@@ -123,8 +124,8 @@ pub fn add_leads(
 
     if step.is_test_code { continue }
     edit lead = leads.get_or_insert(step.statement, Lead { kind: :lost, trace: index, step: at })
-    if lead.kind is not :assertable(_) and reached[at] is some(outlet) {
-      lead = Lead { kind: :assertable(outlet), trace: index, step: at }
+    if lead.kind is not :assertable(_) and reached[at] is some(leftover) {
+      lead = Lead { kind: :assertable(leftover), trace: index, step: at }
     }
   }
 }
@@ -138,7 +139,7 @@ pub fn apply_hidden(edit leads: Map<Text, Lead>, traces: [Trace], hidden: Patter
 
   if hidden.texts.is_empty() { return }
   for _, edit lead in leads {
-    if lead.kind is :assertable(outlet) { lead.kind = :hidden(outlet) }
+    if lead.kind is :assertable(leftover) { lead.kind = :hidden(leftover) }
   }
 
   for index, trace in traces {
@@ -163,8 +164,8 @@ pub fn explain(
   lead = try leads.get(statement)
   steps = traces[lead.trace].steps
   kind: ReasonKind = match lead.kind {
-    :assertable(outlet) => :assertable(outlet.location(steps))
-    :hidden(outlet) => :hidden(outlet.location(steps))
+    :assertable(leftover) => :assertable(leftover.location(steps))
+    :hidden(leftover) => :hidden(leftover.location(steps))
     :lost => :lost
   }
 

@@ -6,7 +6,7 @@ import ./dependencies
 import ./leftovers { Leftover, statement_stays_behind }
 import ./meaning {
   are_best_in_turn, are_exhaustive, branches_point_back, has_no_repeats, is_behind, is_best,
-  is_first_leftover, is_promised, is_step_of, offers_value, outranks, derives_from, would_cover,
+  is_promised, is_step_of, offers_value, outranks, derives_from, would_cover,
 }
 import ./patterns { Patterns }
 import ./proofs/counting { count_is_at_most }
@@ -23,7 +23,11 @@ pub data Suggestion {
   covers: List<Text>,
 }
 
-// A leftover's position, and how many statements it would have covered when it was last counted.
+// A leftover that could be suggested, and the position of its test.
+data Offered { trace: Size, leftover: Leftover }
+
+// An offered value's position, and how many statements it would have covered when it was last
+// counted.
 data Candidate { index: Size, gain: Int }
 
 fn is_better(a: Candidate, b: Candidate) -> Bool {
@@ -49,8 +53,8 @@ pub fn choose(traces: [Trace], unchecked: [Text], hidden: [Text]) -> List<Sugges
       and 0 <= passes_left <= index * Int.max_value()
     invariant are_candidates(candidates.items(), values[..index], traces, unchecked, suggestions)
 
-    proof count_is_gain(tally, traces, unchecked, suggestions, value.trace, value.step)
-    gain = tally.gain(value.trace, value.step)
+    proof count_is_gain(tally, traces, unchecked, suggestions, value.trace, value.leftover.step)
+    gain = tally.gain(value.trace, value.leftover.step)
     if gain == 0 { continue }
     candidates.push(Candidate { index, gain }, is_better)
     passes_left += gain
@@ -76,8 +80,8 @@ pub fn choose(traces: [Trace], unchecked: [Text], hidden: [Text]) -> List<Sugges
     prove are_candidates(rest + [best], values, traces, unchecked, suggestions)
 
     value = values[best.index]
-    proof count_is_gain(tally, traces, unchecked, suggestions, value.trace, value.step)
-    gain = tally.gain(value.trace, value.step)
+    proof count_is_gain(tally, traces, unchecked, suggestions, value.trace, value.leftover.step)
+    gain = tally.gain(value.trace, value.leftover.step)
     if gain == best.gain {
       suggestion = suggest(value, traces, edit tally, proof_only(suggestions))
       proof best_candidate_is_best(
@@ -106,7 +110,7 @@ pub fn choose(traces: [Trace], unchecked: [Text], hidden: [Text]) -> List<Sugges
 }
 
 // Adds each trace to the tally, and lists the leftovers in the order that breaks ties.
-fn all_leftovers(traces: [Trace], hidden: Patterns, edit tally: Tally) -> List<Leftover> {
+fn all_leftovers(traces: [Trace], hidden: Patterns, edit tally: Tally) -> List<Offered> {
   proved require every trace in traces { branches_point_back(trace.steps) }
   proved require tally.is_of(traces) and tally.gains.is_empty() and tally.covered.is_empty()
   claim are_values_of(result, traces, traces.size, hidden.texts) and are_counted(result, tally)
@@ -114,7 +118,7 @@ fn all_leftovers(traces: [Trace], hidden: Patterns, edit tally: Tally) -> List<L
     and tally.covered.is_empty()
     and identical(tally.unchecked, old tally.unchecked)
 
-  var values = List<Leftover>()
+  var values = List<Offered>()
   for index, trace in traces {
     invariant are_values_of(values, traces, index, hidden.texts)
     invariant tally.gains.size == index and tally.is_of(traces) and tally.covered.is_empty()
@@ -124,7 +128,8 @@ fn all_leftovers(traces: [Trace], hidden: Patterns, edit tally: Tally) -> List<L
 
     // Asserting a value in a quarantined test would check nothing, so none of its steps is wanted.
     if not trace.is_quarantined {
-      values.append(leftovers.find(index, trace.steps, found, hidden, edit is_wanted))
+      worthy = leftovers.find_worth_suggesting(trace.steps, found, hidden, edit is_wanted)
+      values.append(worthy.map(leftover => Offered { trace: index, leftover }))
     }
 
     tally.add(traces, found.inputs, is_wanted)
@@ -135,23 +140,25 @@ fn all_leftovers(traces: [Trace], hidden: Patterns, edit tally: Tally) -> List<L
 
 // Suggests a value, and covers all that's behind it.
 fn suggest(
-  value: Leftover,
+  value: Offered,
   traces: [Trace],
   edit tally: Tally,
   earlier: ProofOnly<List<Suggestion>>,
 ) -> Suggestion {
-  proved require tally.has_count(value.trace, value.step)
+  proved require value.trace < traces.size and value.leftover.is_in(traces[value.trace].steps)
+  proved require tally.has_count(value.trace, value.leftover.step)
   proved require tally.is_of(traces) and tally.follows(tally.unchecked.keys(), earlier)
   claim is_suggestion_of(result, value, traces, tally.unchecked.keys(), earlier)
   claim tally.is_of(traces) and tally.is_same_suite(old tally)
   claim tally.follows(tally.unchecked.keys(), earlier + [result])
 
-  covers = tally.find_uncovered_behind(traces, value.trace, value.step)
+  covers = tally.find_uncovered_behind(traces, value.trace, value.leftover.step)
   tally.mark_covered(traces, covers)
-  statement = traces[value.trace].steps[value.step].statement
+  steps = traces[value.trace].steps
+  step = value.leftover.step
   Suggestion {
-    location: value.location,
-    written_by: Run { trace: value.trace, step: value.step, statement },
+    location: value.leftover.location(steps),
+    written_by: Run { trace: value.trace, step, statement: steps[step].statement },
     covers,
   }
 }

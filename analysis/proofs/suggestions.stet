@@ -3,22 +3,22 @@
 
 part of suggestions
 
-spec fn is_value_of(value: Leftover, traces: [Trace], hidden: [Text]) -> Bool {
+spec fn is_value_of(value: Offered, traces: [Trace], hidden: [Text]) -> Bool {
   value.trace < traces.size
     and not traces[value.trace].is_quarantined
-    and is_first_leftover(traces[value.trace].steps, value.location, value.step, hidden)
+    and value.leftover.is_first_visible(traces[value.trace].steps, hidden)
 }
 
-spec fn are_counted(values: [Leftover], tally: Tally) -> Bool {
-  every value in values { tally.has_count(value.trace, value.step) }
+spec fn are_counted(values: [Offered], tally: Tally) -> Bool {
+  every value in values { tally.has_count(value.trace, value.leftover.step) }
 }
 
-spec fn wins_tie(a: Leftover, b: Leftover) -> Bool {
-  a.trace < b.trace or (a.trace == b.trace and a.step > b.step)
+spec fn wins_tie(a: Offered, b: Offered) -> Bool {
+  a.trace < b.trace or (a.trace == b.trace and a.leftover.step > b.leftover.step)
 }
 
 // Whether each value that the first `count` traces offer is one of these, or fed one.
-spec fn are_values_of(values: [Leftover], traces: [Trace], count: Int, hidden: [Text]) -> Bool {
+spec fn are_values_of(values: [Offered], traces: [Trace], count: Int, hidden: [Text]) -> Bool {
   (every at, value in values {
     value.trace < count
       and is_value_of(value, traces, hidden)
@@ -28,24 +28,24 @@ spec fn are_values_of(values: [Leftover], traces: [Trace], count: Int, hidden: [
       every at in 0..trace.steps.size {
         if index < count and offers_value(trace, at, hidden) {
           any value in values {
-            value.trace == index and derives_from(trace.steps, value.step, at)
+            value.trace == index and derives_from(trace.steps, value.leftover.step, at)
           }
         }
       }
     }
 }
 
-spec fn gain_of(value: Leftover, traces: [Trace], unchecked: [Text], earlier: [Suggestion]) -> Int {
+spec fn gain_of(value: Offered, traces: [Trace], unchecked: [Text], earlier: [Suggestion]) -> Int {
   claim result >= 0
 
   if value.trace >= traces.size { return 0 }
-  would_cover(traces[value.trace].steps, value.step, unchecked, earlier).size
+  would_cover(traces[value.trace].steps, value.leftover.step, unchecked, earlier).size
 }
 
 // Whether each value that would still cover something is a candidate, and none is undercounted.
 spec fn are_candidates(
   candidates: [Candidate],
-  values: [Leftover],
+  values: [Offered],
   traces: [Trace],
   unchecked: [Text],
   earlier: [Suggestion],
@@ -65,21 +65,24 @@ spec fn total_gain(candidates: [Candidate]) -> Int { candidates.sum(each => each
 
 spec fn is_suggestion_of(
   suggestion: Suggestion,
-  value: Leftover,
+  value: Offered,
   traces: [Trace],
   unchecked: [Text],
   earlier: [Suggestion],
 ) -> Bool {
   is_step_of(suggestion.written_by, traces)
     and suggestion.written_by.trace == value.trace
-    and suggestion.written_by.step == value.step
-    and suggestion.location == value.location
-    and suggestion.covers == would_cover(traces[value.trace].steps, value.step, unchecked, earlier)
+    and suggestion.written_by.step == value.leftover.step
+    and value.leftover.is_in(traces[value.trace].steps)
+    and suggestion.location
+      == traces[value.trace].steps[value.leftover.step].writes[value.leftover.position]
+    and suggestion.covers
+      == would_cover(traces[value.trace].steps, value.leftover.step, unchecked, earlier)
 }
 
 // A suggestion adds to no value's gain, and leaves its own value none.
 proof fn gains_fall(
-  values: [Leftover],
+  values: [Offered],
   chosen: Int,
   traces: [Trace],
   unchecked: [Text],
@@ -100,7 +103,7 @@ proof fn recount_is_kept(
   rest: [Candidate],
   stale: Candidate,
   fresh: Candidate,
-  values: [Leftover],
+  values: [Offered],
   traces: [Trace],
   unchecked: [Text],
   earlier: [Suggestion],
@@ -137,7 +140,7 @@ proof fn derived_value_covers_as_much(
 
 // Any leftover that would cover something has a listed value that would cover as much.
 proof fn listed_value_covers_as_much(
-  values: [Leftover],
+  values: [Offered],
   traces: [Trace],
   unchecked: [Text],
   earlier: [Suggestion],
@@ -151,17 +154,17 @@ proof fn listed_value_covers_as_much(
   spec count = would_cover(traces[index].steps, at, unchecked, earlier).size
   claim count == 0 or any value in values {
     value.trace == index
-      and value.step >= at
+      and value.leftover.step >= at
       and gain_of(value, traces, unchecked, earlier) >= count
   }
 
   prove every value in values {
-    if value.trace == index and derives_from(traces[index].steps, value.step, at) {
+    if value.trace == index and derives_from(traces[index].steps, value.leftover.step, at) {
       gain_of(value, traces, unchecked, earlier) >= count
     }
   } by {
     // Without this lemma, the search is slow.
-    derived_value_covers_as_much(traces[index].steps, value.step, at, unchecked, earlier)
+    derived_value_covers_as_much(traces[index].steps, value.leftover.step, at, unchecked, earlier)
   }
 }
 
@@ -169,7 +172,7 @@ proof fn best_candidate_is_best(
   suggestion: Suggestion,
   best: Candidate,
   rest: [Candidate],
-  values: [Leftover],
+  values: [Offered],
   traces: [Trace],
   unchecked: [Text],
   earlier: [Suggestion],
@@ -186,7 +189,12 @@ proof fn best_candidate_is_best(
   // It beats the listed values, since none is undercounted, and each other leftover fed one of
   // them.
   prove every value in values {
-    outranks(suggestion, value.trace, value.step, gain_of(value, traces, unchecked, earlier))
+    outranks(
+      suggestion,
+      value.trace,
+      value.leftover.step,
+      gain_of(value, traces, unchecked, earlier),
+    )
   }
 
   prove every index, trace in traces {
@@ -201,7 +209,7 @@ proof fn best_candidate_is_best(
 }
 
 proof fn no_gain_is_exhaustive(
-  values: [Leftover],
+  values: [Offered],
   traces: [Trace],
   unchecked: [Text],
   suggestions: [Suggestion],
