@@ -86,3 +86,27 @@ fn record_writes(edit last_writers: Map<Text, Size>, writes: [Text], at: Size) {
 
   for location in writes { last_writers[location] = at }
 }
+
+// One move of a backward pass: gives a mark to each of a step's sources, unless that source has one
+// that costs no more.
+pub fn pass_back<Mark: Plain + Equal>(
+  edit marks: List<Mark?>,
+  sources: [Size],
+  mark: Mark,
+  cost: pure fn(Mark) -> Int,
+) {
+  proved require every source in sources { source < marks.size }
+  claim marks.size == old marks.size
+  claim every source in sources { marks[source] is some(known) and cost(known) <= cost(mark) }
+  claim every at, each in marks {
+    each == (old marks)[at]
+      or (each == mark
+        and sources.has(at)
+        and if (old marks)[at] is some(known) { cost(mark) < cost(known) })
+  }
+
+  for source in sources {
+    if marks[source] is some(known) and cost(known) <= cost(mark) { continue }
+    marks[source] = mark
+  }
+}

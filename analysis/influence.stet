@@ -1,6 +1,6 @@
 // Follows influence backward from a trace's assertions.
 
-import ./dependencies { Inputs, are_inputs_of }
+import ./dependencies { Inputs, are_inputs_of, pass_back }
 import ./meaning { depends_on, has_bearing, is_linked }
 import ./trace { Run, Step, Trace }
 
@@ -84,26 +84,11 @@ pub fn find_routes(steps: [Step], inputs: [Inputs]) -> List<Route?> {
     }
 
     length = routes[at]?.length else continue
-    offer(edit routes, inputs[at].sources, Route { next: at, length: length + 1 })
+    longer = Route { next: at, length: length + 1 }
+    pass_back(edit routes, inputs[at].sources, longer, cost: route => route.length)
   }
 
   routes
-}
-
-// Gives this route to each source that has none as short.
-fn offer(edit routes: List<Route?>, sources: [Size], route: Route) {
-  proved require every source in sources { source < routes.size }
-  claim routes.size == old routes.size
-  claim every source in sources { is_within(routes[source], route.length) }
-  claim every at, each in routes {
-    each == (old routes)[at]
-      or (each == route and sources.has(at) and not is_within((old routes)[at], route.length))
-  }
-
-  for source in sources {
-    if routes[source] is some(known) and known.length <= route.length { continue }
-    routes[source] = route
-  }
 }
 
 // No chain from a step to an assertion has fewer links than that step's route.

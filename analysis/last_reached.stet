@@ -4,7 +4,7 @@
 // quarantined test has one. The suggestions don't need to know which value a step reaches, so they
 // use the lighter pass in leftovers.stet.
 
-import ./dependencies { Dependencies, are_inputs_of, are_last_writers }
+import ./dependencies { Dependencies, are_inputs_of, are_last_writers, pass_back }
 import ./leftovers { Leftover, find_visible }
 import ./meaning { depends_on, is_last_reached, leaves_value, reaches_value, derives_from }
 import ./patterns { Patterns }
@@ -39,7 +39,9 @@ pub fn find(steps: [Step], found: Dependencies, hidden: Patterns) -> List<Leftov
     }
 
     leftover = reached[at] else continue
-    offer(edit reached, found.inputs[at].sources, leftover)
+
+    // The later write wins.
+    pass_back(edit reached, found.inputs[at].sources, leftover, cost: each => -each.step)
   }
 
   prove every at, leftover in reached {
@@ -55,22 +57,6 @@ pub fn find(steps: [Step], found: Dependencies, hidden: Patterns) -> List<Leftov
   }
 
   reached
-}
-
-// Gives this leftover to each source that has none as late.
-fn offer(edit reached: List<Leftover?>, sources: [Size], leftover: Leftover) {
-  proved require every source in sources { source < reached.size }
-  claim reached.size == old reached.size
-  claim every source in sources { is_as_late(reached[source], leftover.step) }
-  claim every at, each in reached {
-    each == (old reached)[at]
-      or (each == leftover and sources.has(at) and not is_as_late((old reached)[at], leftover.step))
-  }
-
-  for source in sources {
-    if reached[source] is some(known) and known.step >= leftover.step { continue }
-    reached[source] = leftover
-  }
 }
 
 spec fn is_as_late(leftover: Leftover?, step: Int) -> Bool {
