@@ -1,17 +1,17 @@
 // The rules that compare two analyses: adding an assertion never shrinks the set of checked
 // statements, quarantining a test never grows it, settings don't change it, and asserting a
-// suggestion or a reason's location does what it promised. Last comes the rule that every name has
-// a pattern of its own. The package's users can't import this file.
+// suggestion or a reason's location does what it promised. The package's users can't import this
+// file.
 
 part proofs/asserting, proofs/quarantining, proofs/reasons
 
 import ./analysis/constants { are_constant_assertions }
 import ./analysis/leftovers { statement_stays_behind }
 import ./analysis/meaning {
-  are_best_in_turn, are_exhaustive, branches_point_back, checks, depends_on, fits, fits_any,
-  has_bearing, is_assertable, is_behind, is_best, is_checked, is_earlier, is_executed,
-  is_first_lead, is_latest_write, is_leftover, is_promised, is_run_of, is_step_of, leaves_value,
-  nothing_hidden, offers_value, derives_from, would_cover,
+  are_best_in_turn, are_exhaustive, branches_point_back, checks, depends_on, fits_any, has_bearing,
+  is_assertable, is_behind, is_best, is_checked, is_earlier, is_executed, is_first_lead,
+  is_latest_write, is_leftover, is_promised, is_run_of, is_step_of, leaves_value, nothing_hidden,
+  offers_value, derives_from, would_cover,
 }
 import ./analysis/proofs/counting { count_is_at_most }
 import ./unchecked { Report, Run, Settings, Step, Suggestion, Trace, analyze }
@@ -347,37 +347,5 @@ pub proof fn reasons_keep_their_promises(
         if reason.kind is :hidden(_) { nothing_hidden } else { settings.hidden },
       )
     }
-  }
-}
-
-// A name from byte `from` on, with a backslash before each star and each backslash.
-pub spec fn escaped(name: [u8], from: Int) -> [u8] {
-  decreases name.size - from
-
-  if not 0 <= from < name.size { return [] }
-  (if name[from] is '*' | '\\' { ['\\', name[from]] } else { [name[from]] })
-    + escaped(name, from + 1)
-}
-
-pub proof fn every_name_has_its_own_pattern(name: [u8], other: [u8]) {
-  claim fits(escaped(name, 0), other, 0, 0) == (other == name)
-
-  escaped_rest_fits(escaped(name, 0), name, other, 0, 0)
-}
-
-proof fn escaped_rest_fits(pattern: [u8], name: [u8], other: [u8], from: Int, at: Int) {
-  require 0 <= from <= pattern.size and 0 <= at <= name.size and at <= other.size
-  require pattern[from..] == escaped(name, at)
-  claim fits(pattern, other, from, at) == (other[at..] == name[at..])
-  decreases name.size - at
-
-  if at < name.size and at < other.size {
-    escaped_rest_fits(
-      pattern,
-      name,
-      other,
-      from + if name[at] is '*' | '\\' { 2 } else { 1 },
-      at + 1,
-    )
   }
 }

@@ -192,6 +192,15 @@ pub spec fn fits(pattern: [u8], name: [u8], from: Int, at: Int) -> Bool {
   }
 }
 
+// A name from byte `from` on, with a backslash before each star and each backslash.
+pub spec fn escaped(name: [u8], from: Int) -> [u8] {
+  decreases name.size - from
+
+  if not 0 <= from < name.size { return [] }
+  (if name[from] is '*' | '\\' { ['\\', name[from]] } else { [name[from]] })
+    + escaped(name, from + 1)
+}
+
 pub spec fn fits_any(patterns: [Text], name: Text) -> Bool {
   any pattern in patterns { fits(pattern, name, 0, 0) }
 }

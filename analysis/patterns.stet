@@ -2,7 +2,9 @@
 
 part proofs/patterns
 
-import ./meaning { fits, fits_a_write, fits_any, fits_one_of, is_escape, is_in_given_order }
+import ./meaning {
+  escaped, fits, fits_a_write, fits_any, fits_one_of, is_escape, is_in_given_order,
+}
 import ./trace { Trace }
 
 // Patterns are read once, since each may be tried on millions of names.
@@ -19,6 +21,13 @@ pub fn Patterns.matches(self, name: Text) -> Bool {
   claim result == fits_any(@texts, name)
 
   @parsed.any(pattern => pattern.matches(name))
+}
+
+// Any name can be hidden or excused without another.
+pub proof fn every_name_has_its_own_pattern(name: [u8], other: [u8]) {
+  claim fits(escaped(name, 0), other, 0, 0) == (other == name)
+
+  escaped_rest_fits(escaped(name, 0), name, other, 0, 0)
 }
 
 // Lists the patterns that match no location that any step writes.

@@ -1,4 +1,5 @@
-// Why matching a pattern's parts in turn is the same as matching its text.
+// Why matching a pattern's parts in turn is the same as matching its text, and why an escaped name
+// matches only itself.
 
 part of patterns
 
@@ -65,5 +66,22 @@ proof fn part_fits(pattern: [u8], name: [u8], star: Int, after: Part, at: Int) {
         and fits(pattern, name, after.end, next + after.bytes.size))
   } by {
     literal_fits(pattern, name, star + 1, next)
+  }
+}
+
+proof fn escaped_rest_fits(pattern: [u8], name: [u8], other: [u8], from: Int, at: Int) {
+  require 0 <= from <= pattern.size and 0 <= at <= name.size and at <= other.size
+  require pattern[from..] == escaped(name, at)
+  claim fits(pattern, other, from, at) == (other[at..] == name[at..])
+  decreases name.size - at
+
+  if at < name.size and at < other.size {
+    escaped_rest_fits(
+      pattern,
+      name,
+      other,
+      from + if name[at] is '*' | '\\' { 2 } else { 1 },
+      at + 1,
+    )
   }
 }
