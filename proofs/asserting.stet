@@ -2,6 +2,12 @@
 
 part of proved
 
+import /analysis/meaning {
+  are_best_in_turn, are_exhaustive, branches_point_back, is_behind, is_checked, is_executed,
+  is_leftover, offers_value, would_cover,
+}
+import /analysis/proofs/counting { count_is_at_most }
+
 proof fn old_dependencies_stay(before: [Step], after: [Step]) {
   require has_final_assertions(before, after)
   claim every later in 0..before.size {
@@ -161,6 +167,36 @@ proof fn following_checks_what_was_promised(
   }
 }
 
+proof fn first_few_check_what_they_promised(
+  before: List<Trace>,
+  after: List<Trace>,
+  count: Size,
+  settings: Settings,
+) {
+  claim if analyze(before, settings) returns first and first.suggestions() returns all {
+    if count <= all.size and follows(before, after, all[..count]) {
+      every statement: Text {
+        first.excused.has(statement)
+          or is_checked(after, statement)
+            == (is_checked(before, statement) or is_promised(all[..count], statement))
+      }
+    }
+  }
+
+  if analyze(before, settings) returns first and first.suggestions() returns all {
+    if count <= all.size and follows(before, after, all[..count]) {
+      following_checks_what_was_promised(
+        before,
+        after,
+        first.unchecked,
+        first.excused,
+        all[..count],
+        settings.hidden,
+      )
+    }
+  }
+}
+
 proof fn next_suggestion_covers_as_much(
   traces: [Trace],
   unchecked: [Text],
@@ -229,6 +265,43 @@ proof fn another_gains_what_it_would_cover(
         statement => checked.has(statement) and not is_promised(suggestions, statement),
         statement => is_behind(steps, statement, writer)
           and not is_promised(suggestions, statement),
+      )
+    }
+  }
+}
+
+proof fn another_gains_no_more(
+  before: List<Trace>,
+  after: List<Trace>,
+  count: Size,
+  test_index: Size,
+  other: Text,
+  settings: Settings,
+) {
+  require not fits_any(settings.hidden, other)
+  claim if analyze(before, settings) returns first
+      and first.suggestions() returns all
+      and analyze(after, settings) returns second {
+    if count <= all.size and tries_another(before, after, all[..count], test_index, other) {
+      gained(first.unchecked, second.checked, all[..count])
+        <= if count < all.size { all[count].covers.size } else { 0 }
+    }
+  }
+
+  if analyze(before, settings) returns first
+      and first.suggestions() returns all
+      and analyze(after, settings) returns second {
+    if count <= all.size and tries_another(before, after, all[..count], test_index, other) {
+      next_suggestion_covers_as_much(before, first.unchecked, all, count, settings.hidden)
+      another_gains_what_it_would_cover(
+        before,
+        after,
+        first.unchecked,
+        second.checked,
+        all[..count],
+        test_index,
+        other,
+        settings.hidden,
       )
     }
   }

@@ -2,7 +2,21 @@
 
 part of proved
 
-proof fn constants_ignore_marks(before: [Trace], after: [Trace], first: [Run], second: [Run]) {
+import /analysis/constants { are_constant_assertions }
+import /analysis/meaning { is_earlier }
+
+proof fn constants_ignore_marks(before: List<Trace>, after: List<Trace>, settings: Settings) {
+  require have_same_steps(before, after)
+  claim if analyze(before, settings) returns first and analyze(after, settings) returns second {
+    second.constant_assertions == first.constant_assertions
+  }
+
+  if analyze(before, settings) returns first and analyze(after, settings) returns second {
+    steps_settle_constants(before, after, first.constant_assertions, second.constant_assertions)
+  }
+}
+
+proof fn steps_settle_constants(before: [Trace], after: [Trace], first: [Run], second: [Run]) {
   require have_same_steps(before, after)
   require are_constant_assertions(first, before, before.size)
   require are_constant_assertions(second, after, after.size)

@@ -2,6 +2,13 @@
 
 part of proved
 
+import /analysis/leftovers { statement_stays_behind }
+import /analysis/meaning {
+  derives_from, is_assertable, is_first_lead, is_run_of, is_step_of, leaves_value, nothing_hidden,
+}
+import /analysis/reasons { Reason, is_reason_of }
+import /analysis/trace { Run }
+
 proof fn influence_carries_on(steps: [Step], later: Int, earlier: Int, at: Int) {
   require derives_from(steps, earlier, at) and depends_on(steps, later, earlier)
   claim derives_from(steps, later, at)
@@ -87,6 +94,27 @@ proof fn promises_are_what_is_assertable(
   promises_are_what_is_behind(traces, unchecked, suggestions, statement, hidden)
 }
 
+proof fn reason_and_suggestions_say_if_assertable(
+  traces: List<Trace>,
+  settings: Settings,
+  statement: Text,
+) {
+  claim if analyze(traces, settings) returns report and report.suggestions() returns all {
+    is_promised(all, statement)
+      == (report.unchecked.has(statement) and is_assertable(traces, statement, settings.hidden))
+  }
+
+  claim every reason: Reason {
+    if is_reason_of(reason, traces, statement, settings.hidden) {
+      (reason.kind is :assertable(_)) == is_assertable(traces, statement, settings.hidden)
+    }
+  }
+
+  if analyze(traces, settings) returns report and report.suggestions() returns all {
+    promises_are_what_is_assertable(traces, report.unchecked, all, statement, settings.hidden)
+  }
+}
+
 proof fn lead_checks_its_statement(
   before: [Trace],
   after: [Trace],
@@ -107,5 +135,33 @@ proof fn lead_checks_its_statement(
     if derives_from(steps, writer, run.step) { is_behind(steps, run.statement, writer) }
   } by {
     statement_stays_behind(steps, writer, run.step, run.statement)
+  }
+}
+
+proof fn reason_checks_its_statement(
+  before: List<Trace>,
+  after: List<Trace>,
+  settings: Settings,
+  statement: Text,
+) {
+  require all_have_final_assertions(before, after)
+  claim if analyze(before, settings) returns first and first.reason(statement) returns answer {
+    if answer is some(reason) and reason.kind is :assertable(location) | :hidden(location) {
+      if asserts(before[reason.run.trace].steps, after[reason.run.trace].steps, location) {
+        is_checked(after, statement)
+      }
+    }
+  }
+
+  if analyze(before, settings) returns first and first.reason(statement) returns answer {
+    if answer is some(reason) and reason.kind is :assertable(location) | :hidden(location) {
+      lead_checks_its_statement(
+        before,
+        after,
+        reason.run,
+        location,
+        if reason.kind is :hidden(_) { nothing_hidden } else { settings.hidden },
+      )
+    }
   }
 }
