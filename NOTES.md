@@ -15,8 +15,6 @@
 
 ## Other rules that a user would notice
 
-- A test constant is what a step marked `is_test_code` makes from nothing, or from other test constants.
-- A leftover value is what a location holds when its test ends. A value that was overwritten isn't one, and is never suggested.
 - A trace that never sets `is_test_code` is all program, with no warning.
 - Statements and locations are the same only if they're spelled exactly the same.
 - A location that's read before any write holds a value from outside. It isn't an error, and it isn't a test constant.

@@ -1,15 +1,23 @@
 # unchecked
 
-A test can run every line and assert almost nothing. Give this Stet package the traces of your tests, and it follows data and control dependencies backward from their assertions, to find:
+A test can run every line and assert almost nothing. This Stet package shows what your tests ran but never checked. You give it a trace of each test, which lists the steps that the test ran, and what each one read and wrote. It doesn't record the traces for you. It follows values and branches backward from the assertions, and answers four questions:
 
-- the statements that ran but had no bearing on anything that was checked, and why
-- for each checked statement, a chain of steps that leads to an assertion
-- the assertions that depend only on the test's own constants
-- the leftover values whose checking would cover the most
+- Which statements ran, but had no bearing on any assertion, and why? Those are *unchecked*.
+- How does each *checked* statement reach an assertion? The answer is a *chain* of steps.
+- Which assertions depend only on *test constants*? A test constant is a value that the test's own code makes from nothing, or from other test constants.
+- What should you assert next? It suggests the *leftover values* that would check the most statements. A leftover value is what a location, such as a variable or a field, still holds when its test ends. A value that was overwritten isn't one.
+
+Before you give it a large suite or many patterns, read [What it costs](#what-it-costs). The last two sections say [what's proved](#whats-proved) and [what's only tested](#whats-only-tested).
 
 ## Using it
 
-Add it to your project with `stet add PATH/TO/THIS/FOLDER local/unchecked`.
+Make a project, or go to one that you have, and add the package:
+
+    stet new example tool empty
+    cd example
+    stet add PATH/TO/THIS/FOLDER local/unchecked
+
+Put this in src/main.stet. It describes a test that works out the shipping and the tax, but only asserts that the shipping is free.
 
 ```stet
 import local/unchecked { Step, Trace }
@@ -27,6 +35,9 @@ fn main() {
   Console.print(report.summary())
 }
 ```
+
+Then `stet run` prints:
+
 ```text
 Checked 2 of the 3 statements that ran.
 
@@ -37,23 +48,29 @@ Values to check next:
   tax at the end of "checkout" would cover 1 more
 ```
 
-A `Trace` has one test's steps, in the order that they ran. Only a step's `statement` is required.
+## Writing a trace
+
+A `Trace` has one test's `name` and its `steps`, in the order that they ran. Only a step's `statement` is required.
 
 | A step's field | What to record |
 |-|-|
 | `statement` | A name that's the same for each run of the statement, in any test, such as `cart.py:12`. For an assertion, name the line that calls it, and not the helper. |
 | `reads`, `writes` | Names of locations. Give each field, item and call's local variable its own. A step reads before it writes. |
 | `branch` | The position in this trace, from 0, of the step that decided that this one would run. |
-| `is_assertion` | Whether the step checks what it reads. |
+| `is_assertion` | Whether the step checks what it reads. An assertion may write too. |
 | `is_test_code` | Whether the statement is the test's own. **Set this, or the test's constants count as the program's.** Test code carries influence, but isn't listed as checked or unchecked. |
 
-`analyze` takes a list of traces and optional settings, and fails with `BadBranch` if a branch isn't an earlier step. A statement is checked if any test that isn't quarantined checks it.
+## Reading the report
+
+`analyze` takes a list of traces and returns a `Report`. It fails with `BadBranch` if a branch isn't an earlier step. A statement is checked if any test checks it, unless you've marked that test as [quarantined](#quarantined-tests) because its failures are ignored.
+
+`analyze` also takes optional [settings](#settings). Their patterns can *hide* the locations that a test can't reach, and *excuse* the statements that need no check.
 
 | A report's member | What it gives |
 |-|-|
 | `checked`, `unchecked`, `excused` | The program's statements, in the order that they first ran. |
-| `reason(statement)` | Why the statement is unchecked (see below), or none for any other name. |
-| `chain(statement)` | A shortest chain from the statement to an assertion, or none if it isn't checked. Each `Run` in it has a `trace`, a `step` and a `statement`. |
+| `reason(statement)` | Why the statement is unchecked (see [Reasons](#reasons)), or none for any other name. |
+| `chain(statement)` | A shortest chain from the statement to an assertion, or none if it isn't checked. A tie goes to the chain that starts in the earliest test, at the earliest step. Each `Run` in it has a `trace`, a `step` and a `statement`. |
 | `constant_assertions` | A `Run` for each assertion that saw nothing but test constants, every time that a test ran it. |
 | `suggestions()` | Locations to assert at the end of a test. The first `covers` the most unchecked statements, and each later one the most of those that remain. |
 | `unused_hidden`, `unused_excused` | The hidden patterns that match no location that any step writes, and the excused patterns that match no excused statement. Each is listed once, as it was spelled, in the order given. |
@@ -63,18 +80,9 @@ A `Trace` has one test's steps, in the order that they ran. Only a step's `state
 
 It knows only what the traces say. A statement that matters because of what it skipped, such as an `if` that didn't overwrite a value, is unchecked unless a step names it as its `branch`.
 
-## Quarantined tests
-
-    Trace { name: "flaky", steps, is_quarantined: true }
-
-Mark a test whose failures are ignored, since it can't stop a bug. The mark is false unless given, in JSON too.
-
-- None of its assertions checks anything, not even one of the program's, and no chain is in it.
-- Asserting one of its leftover values would check nothing either, so no suggestion or reason names one.
-- A lost statement's line in the summary is `a (reaches only quarantined tests, such as "flaky")` if, in such a test, it's an assertion or had a bearing on an assertion or on a leftover value, hidden or not. The line names the earliest such test. Any other lost statement `leaves nothing to check`.
-- Its statements still count as having run. It keeps its position, its constant assertions are listed, its writes use hidden patterns, and a bad branch in it is refused.
-
 ## Settings
+
+Pass settings to `analyze` to keep some locations and statements out of its advice:
 
     settings = unchecked.Settings { hidden: ["call*.*", "*._*"], excused: ["log.py:*"] }
     report = unchecked.analyze(traces, settings)
@@ -103,15 +111,48 @@ A `Reason` has a `kind`, which is the first of these that holds for any of the s
 
 If the run reached several locations of that kind, the one with the latest write is given, and then that step's first.
 
+## Quarantined tests
+
+Mark a test whose failures are ignored, since it can't stop a bug. The mark is false unless given, in JSON too.
+
+    Trace { name: "flaky", steps, is_quarantined: true }
+
+- None of its assertions checks anything, not even one of the program's, and no chain is in it.
+- Asserting one of its leftover values would check nothing either, so no suggestion or reason names one.
+- A lost statement's line in the summary is `a (reaches only quarantined tests, such as "flaky")` if, in such a test, it's an assertion or had a bearing on an assertion or on a leftover value, hidden or not. The line names the earliest such test. Any other lost statement `leaves nothing to check`.
+- Its statements still count as having run. It keeps its position, its constant assertions are listed, its writes use hidden patterns, and a bad branch in it is refused.
+
 ## The demo
 
-`Trace` and `Settings` can be read from JSON, so the tracer can be in any language. demo/main.stet reads such files, and prints the summary and the chains that you ask for. It refuses unknown fields.
+`Trace` and `Settings` can be read from JSON, so the tracer can be in any language. demo/main.stet reads such files, and prints the summary and the chains that you ask for. It refuses unknown fields. Run these in the package's folder:
 
     stet build demo/main.stet -o tmp/demo
     tmp/demo demo/cart.json "cart:1 total = price"
     tmp/demo --settings demo/settings.json demo/cart.json
 
 Each word after the traces' file has to be a checked, unchecked or excused statement. Otherwise the demo prints nothing on standard output, names the first other word on standard error, and exits with 2.
+
+## What it costs
+
+These figures are measured, and not proved.
+
+**An analysis is quick.** With no settings, a million steps take up to half a second. That includes working out the reasons, so `reason` only looks one up.
+
+**Many patterns slow it.** One match takes linear time, but each pattern is tried on each name.
+
+- 100 hidden patterns add about 6 seconds to the analysis and summary of a million locations.
+- Hidden patterns are tried on each write, even if every write is to one location. With 1,000 that match nothing, a million writes took 30 seconds in the demo.
+- Exact names add up too. Excusing 20,000 of 100,000 statements by name took 6 seconds in the demo.
+
+**The suggestions can take far longer, and so can the summary,** which includes them. Each 64 unchecked statements make two passes over the steps that they reach.
+
+- With 10,000 of them behind each of a million steps, as in test/large.stet, that takes about 5 seconds.
+- The summary of 500,000 unchecked statements, each feeding the next, took a minute in the demo.
+- Ties at every turn slow the suggestions too. A suite of about a million steps took 73 seconds in the demo. Its one long test shared a statement with each of 600 short ones, and tied with each in turn for the next suggestion, so its steps were counted again every time.
+
+**Memory is in proportion to what you give it.** `analyze`, `suggestions()` and `summary()` each need a few hundred bytes a step, and about a kilobyte a test. The summary's own text is extra, since it can repeat a long name on many lines.
+
+**Your first release takes about half a minute,** since it repeats the package's proofs that rule out panics. Before that, `stet add` can take over a minute.
 
 ## What's proved
 
@@ -156,9 +197,9 @@ Here, to assert a location is to add an assertion of it at the end of a test. Th
 - If you assert another location that isn't hidden in place of the next suggestion, you check no more of the remaining unchecked statements than that suggestion listed.
 - If you assert a reason's location in its test, the statement becomes checked.
 
-The terms are defined in analysis/meaning.stet and at the tops of analysis/constants.stet and analysis/reasons.stet. The rules that compare two analyses are in proved.stet.
+The terms are defined in analysis/meaning.stet and at the tops of analysis/constants.stet and analysis/reasons.stet. The rules about one call are on that call in unchecked.stet, and those that compare two analyses or two answers are in proved.stet. The rules about matching are in analysis/patterns.stet, and the summary's choice is in summary.stet.
 
-The release of a project that adds the package repeats the proofs that rule out panics, which takes about half a minute the first time. Such a project can say `must terminate`, and can prove `claim never panics` of a function that calls the package. But `must not panic` there is refused, since it doesn't use the package's claims.
+A project that adds the package can say `must terminate`, and can prove `claim never panics` of a function that calls the package. But `must not panic` there is refused, since it doesn't use the package's claims.
 
 ## What's only tested
 
@@ -166,8 +207,4 @@ The summary's text and its escapes, the tests' labels, reading traces and settin
 
 The lists, the chains' lengths and starts, the constant assertions, the suggestions, the reasons, the unused patterns and the summary's findings are also compared with a slow model on random suites, settings and quarantine marks, in case a definition in analysis/meaning.stet is wrong. The model matches patterns by characters, which tests that matching bytes comes to the same.
 
-Speed and memory are only tested and measured. A million steps take up to half a second to analyze. That includes working out the reasons, so `reason` only looks one up. One match takes linear time, but each pattern is tried on each name, so 100 hidden patterns add about 6 seconds to the analysis and summary of a million locations.
-
-`analyze`, `suggestions()` and `summary()` each need memory in proportion to what you give them, which is a few hundred bytes a step and about a kilobyte a test. The summary's own text is extra, since it can repeat a long name on many lines. test/growth.stet holds suites of many shapes to 1,000 bytes a step. The time for suggestions, and so for the summary, can grow faster, since each 64 unchecked statements make two passes over the steps that they reach. With 10,000 of them behind each of a million steps, as in test/large.stet, that takes about 5 seconds.
-
-slow/caller.sh releases the example above in a project of its own. The gate doesn't run it, so run it after you change a proof.
+Speed and memory are only tested. test/large.stet runs traces of a million steps, and test/growth.stet holds suites of many shapes to 1,000 bytes a step. slow/caller.sh releases this page's first example in a project of its own, and checks what it prints.
