@@ -195,8 +195,8 @@ fn examine(traces: [Trace]) -> Findings {
   for index, trace in traces {
     // Each finding is right for the traces so far.
     invariant coverage.is_of(traces, index)
-    invariant are_constant_assertions(constant_assertions, traces, index)
-    invariant are_leads_so_far(leads, traces, index, 0, nothing_hidden)
+      and are_constant_assertions(constant_assertions, traces, index)
+      and are_leads_so_far(leads, traces, index, 0, nothing_hidden)
 
     found = dependencies.find(trace.steps)
     coverage.add(traces, index, influence.find_routes(trace.steps, found.inputs))

@@ -144,6 +144,8 @@ pub fn apply_hidden(edit leads: Map<Text, Lead>, traces: [Trace], hidden: Patter
 
   for index, trace in traces {
     invariant are_leads_so_far(leads, traces, index, 0, hidden.texts)
+
+    // Hiding a value doesn't change which statements are lost.
     invariant knows_what_is_lost(leads, traces)
 
     add_leads(edit leads, traces, index, dependencies.find(trace.steps), hidden)

@@ -91,6 +91,8 @@ proof fn promises_are_what_is_assertable(
     == (unchecked.has(statement) and is_assertable(traces, statement, hidden))
 
   assertable_is_behind_a_value(traces, statement, hidden)
+
+  // The suggestions are exhaustive, so what's behind any value is behind one of them.
   promises_are_what_is_behind(traces, unchecked, suggestions, statement, hidden)
 }
 
