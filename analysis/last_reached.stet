@@ -6,7 +6,7 @@
 
 import ./dependencies { Dependencies, are_inputs_of, are_last_writers, pass_back }
 import ./leftovers { Leftover, find_visible }
-import ./meaning { depends_on, is_last_reached, leaves_value, reaches_value, derives_from }
+import ./meaning { depends_on, derives_from, is_last_reached, leaves_value, reaches_value }
 import ./patterns { Patterns }
 import ./trace { Step }
 

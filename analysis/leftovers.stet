@@ -6,7 +6,7 @@
 // Leftover.
 
 import ./dependencies { Dependencies, are_inputs_of, are_last_writers }
-import ./meaning { depends_on, is_behind, is_first_leftover, leaves_value, derives_from }
+import ./meaning { depends_on, derives_from, is_behind, is_first_leftover, leaves_value }
 import ./patterns { Patterns }
 import ./trace { Step }
 

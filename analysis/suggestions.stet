@@ -5,8 +5,8 @@ part proofs/suggestions
 import ./dependencies
 import ./leftovers { Leftover, statement_stays_behind }
 import ./meaning {
-  are_best_in_turn, are_exhaustive, branches_point_back, has_no_repeats, is_behind, is_best,
-  is_promised, is_step_of, offers_value, outranks, derives_from, would_cover,
+  are_best_in_turn, are_exhaustive, branches_point_back, derives_from, has_no_repeats, is_behind,
+  is_best, is_promised, is_step_of, offers_value, outranks, would_cover,
 }
 import ./patterns { Patterns }
 import ./proofs/counting { count_is_at_most }
